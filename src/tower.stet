@@ -26,6 +26,7 @@ pub type Tower {
   pub home: Spot,
   pub vane: Spot,
 }
+  claim @width > 0 and @height > 0 and @blocks.size == @width * @height
 
 // Returns a tower that's all open air, on top of the bedrock.
 pub fn Tower.new(width: Int, height: Int) -> Tower {
