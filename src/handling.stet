@@ -19,6 +19,7 @@ pub fn spot_of(point: Point) -> Spot {
 // `foot` and `ledge` are where she stands at each end of the climb. `top` is the last rung below
 // the ledge.
 pub data Lean { foot: Spot, ledge: Spot, slope: Slope, rise: Rise, floor: Floor, top: Rung }
+  where top >= 1
 
 pub fn Lean.footing(self, bags: Bags) -> Footing {
   Footing { slope: @slope, rise: @rise, floor: @floor, bags }

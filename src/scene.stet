@@ -1,4 +1,5 @@
 // Where the steeplejack and her things are, and what each of her moves does.
+import ./footing { Bags, Rung, bag_count }
 import ./geometry { Point, Spin, block_size, direction, level }
 import ./handling { Lean, Rest, hands_at, spot_of }
 import ./ladder { Blocked, Ladder, Offset, half_length }
@@ -14,6 +15,10 @@ pub type Move =
   | slide_up
   | slide_down
   | set_down_or_pick_up
+  | climb_up
+  | climb_down
+  | drop_bag
+  | gather_bag
 
 // Why a move can't be made. If the ladder would hit masonry, the failure is a `Blocked`.
 pub table Refusal | message: Str {
@@ -27,13 +32,31 @@ pub table Refusal | message: Str {
   no_ledge        | "There's no ledge in reach for it to lean on at this angle."
   out_of_reach    | "She can't lift the ladder from here."
   on_the_bridge   | "She's standing on it!"
+  on_the_ladder   | "She has to climb off the ladder first."
+  not_leaning     | "The ladder isn't leaning on anything."
+  not_at_foot     | "She isn't at the ladder's foot."
+  not_at_top      | "She isn't at the ladder's top."
+  no_bags_left    | "She has no sandbags left."
+  no_bag_here     | "There's no sandbag beside her."
 }
 
 pub type Stance =
   | carrying(Spot)
   | empty_handed(Spot, Lean?)  // The lean is none if the ladder is lying somewhere.
+  | climbing(Rung, Lean)
 
-pub type Scene { pub readonly stance: Stance, pub readonly ladder: Ladder }
+pub type Scene {
+  pub readonly stance: Stance,
+  pub readonly ladder: Ladder,
+  // Where each sandbag lies, or none if she's carrying it.
+  pub readonly bags: [Spot?; bag_count] = [none; bag_count],
+  pub readonly has_reached_vane: Bool = false,
+}
+  // She's never on a rung above the number that's shown.
+  claim if @stance is :climbing(rung, lean) { 1 <= rung <= @highest_rung(lean) }
+
+// She fell from `from`, and the ladder went through these poses.
+pub data Slip { from: Spot, poses: List<Ladder> }
 
 // She starts at home, with the ladder level on her shoulder.
 pub fn Scene.new(tower: Tower) -> Scene {
@@ -45,11 +68,71 @@ pub fn Scene.new(tower: Tower) -> Scene {
 pub fn Scene.spot(self) -> Spot {
   match @stance {
     :carrying(spot) | :empty_handed(spot, _) => spot
+    :climbing(rung, _) => spot_of(handling.rung_point(@ladder, rung))
   }
 }
 
-// Makes the move, or fails and changes nothing.
-pub fn Scene.act(edit self, tower: Tower, move: Move) {
+pub fn Scene.lean(self) -> Lean? {
+  match @stance {
+    :carrying(_) => none
+    :empty_handed(_, lean) => lean
+    :climbing(_, lean) => lean
+  }
+}
+
+pub fn Scene.bags_in_hand(self) -> Bags { @bags.count(bag => bag is none) }
+pub fn Scene.bags_at(self, spot: Spot) -> Bags { @bags.count(bag => bag == spot) }
+
+// The number that's shown before a climb.
+pub fn Scene.highest_rung(self, lean: Lean) -> Rung {
+  lean.footing(@bags_at(lean.foot)).highest_rung(lean.top)
+}
+
+pub fn Scene.is_finished(self, tower: Tower) -> Bool {
+  @has_reached_vane and @stance == :carrying(tower.home)
+}
+
+// She can reach what's in her own block or the next.
+pub fn is_beside(spot: Spot, other: Spot) -> Bool {
+  spot.row == other.row and (spot.column - other.column).abs() <= 1
+}
+
+// The rung that a move would put her weight on.
+pub spec fn rung_tried(stance: Stance, move: Move) -> Int? {
+  match (stance, move) {
+    (:empty_handed(spot, some(lean)), :climb_up) if is_next_to(spot, lean.foot) => 1
+    (:empty_handed(spot, some(lean)), :climb_down) if is_next_to(spot, lean.ledge) => lean.top
+    (:climbing(rung, lean), :climb_up) if rung < lean.top => rung + 1
+    (:climbing(rung, _), :climb_down) if rung > 1 => rung - 1
+    else => none
+  }
+}
+
+pub spec fn is_next_to(spot: Spot, other: Spot) -> Bool {
+  spot.row == other.row and -1 <= spot.column - other.column <= 1
+}
+
+// Makes the move, and returns the slip if there was one.
+pub fn Scene.act(edit self, tower: Tower, move: Move) -> Slip? {
+  claim if fails { self == old self }
+
+  // The number is right: she slips on any rung above it, and stays on any other.
+  claim if rung_tried(old @stance, move) is some(rung) and (old self).lean() is some(lean) {
+    succeeds
+      and (result is not none) == (rung > (old self).highest_rung(lean))
+      and (result is not none or (@stance is :climbing(now, same) and now == rung and same == lean))
+  }
+
+  // Nothing else makes her slip, and the number can't change while she's on the ladder.
+  claim if succeeds and result is not none { rung_tried(old @stance, move) is not none }
+  claim if @stance is :climbing(_, _) { @bags == old @bags and @ladder == old @ladder }
+
+  // The weathervane counts only once she has stood beside it, and then for good.
+  claim if old @has_reached_vane { @has_reached_vane }
+  claim if @has_reached_vane and not old @has_reached_vane {
+    @stance is :carrying(spot) | :empty_handed(spot, _) and is_next_to(spot, tower.vane)
+  }
+
   match move {
     :walk_left => @walk(tower, -1)
     :walk_right => @walk(tower, 1)
@@ -60,7 +143,13 @@ pub fn Scene.act(edit self, tower: Tower, move: Move) {
     :slide_up => @slide(tower, Point { x: 0, y: 1 })
     :slide_down => @slide(tower, Point { x: 0, y: -1 })
     :set_down_or_pick_up => if @stance is :carrying(_) { @set_down(tower) } else { @pick_up(tower) }
+    :climb_up | :climb_down => if @climb(tower, move is :climb_up) is some(slip) { return slip }
+    :drop_bag => @drop_bag()
+    :gather_bag => @gather_bag()
   }
+
+  if @stance is not :climbing(_, _) and is_beside(@spot(), tower.vane) { @has_reached_vane = true }
+  none
 }
 
 fn Scene.is_on_bridge(self, tower: Tower, spot: Spot) -> Bool {
@@ -93,6 +182,7 @@ fn Scene.walk(edit self, tower: Tower, toward: Int) {
       @stance = :carrying(to)
     }
     :empty_handed(from, lean) => @stance = :empty_handed(@next_spot(tower, from, toward), lean)
+    :climbing(_, _) => fail Refusal.on_the_ladder
   }
 }
 
@@ -133,8 +223,64 @@ fn Scene.set_down(edit self, tower: Tower) {
 }
 
 fn Scene.pick_up(edit self, tower: Tower) {
-  spot = @spot()
+  :empty_handed(spot, _) = @stance else fail Refusal.on_the_ladder
   if not tower.can_stand_at(spot) { fail Refusal.on_the_bridge }
   ladder = handling.pick_up(tower, @ladder, spot) else fail Refusal.out_of_reach
   self = Scene { ..self, stance: :carrying(spot), ladder }
+}
+
+fn Scene.climb(edit self, tower: Tower, is_up: Bool) -> Slip? {
+  match @stance {
+    :empty_handed(spot, some(lean)) if is_up => {
+      if not is_beside(spot, lean.foot) { fail Refusal.not_at_foot }
+      @step_on(tower, lean, 1)
+    }
+    :empty_handed(spot, some(lean)) => {
+      if not is_beside(spot, lean.ledge) { fail Refusal.not_at_top }
+      @step_on(tower, lean, lean.top)
+    }
+    :climbing(rung, lean) if is_up and rung < lean.top => @step_on(tower, lean, rung + 1)
+    :climbing(rung, lean) if not is_up and rung > 1 => @step_on(tower, lean, rung - 1)
+    :climbing(_, lean) => {
+      @stance = :empty_handed(if is_up { lean.ledge } else { lean.foot }, lean)
+      none
+    }
+    else => fail Refusal.not_leaning
+  }
+}
+
+// The forces decide whether she slips, and not the number that was shown.
+fn Scene.step_on(edit self, tower: Tower, lean: Lean, rung: Rung) -> Slip? {
+  require 1 <= rung <= lean.top
+
+  if lean.footing(@bags_at(lean.foot)).holds(rung) {
+    @stance = :climbing(rung, lean)
+    return none
+  }
+
+  from = spot_of(handling.rung_point(@ladder, rung))
+  var landing = from
+  while tower.floor_under(landing) is none { landing = landing.step(0, -1) }
+  poses = handling.skid(tower, @ladder)
+  @ladder = poses[poses.size - 1]
+  @stance = :empty_handed(landing, none)
+  Slip { from, poses }
+}
+
+// Puts a sandbag on the ladder's foot. From the ledge she can drop one there, but not get it back.
+fn Scene.drop_bag(edit self) {
+  if @stance is :climbing(_, _) { fail Refusal.on_the_ladder }
+  :empty_handed(spot, some(lean)) = @stance else fail Refusal.not_leaning
+  if not is_beside(spot, lean.foot) and not is_beside(spot, lean.ledge) { fail Refusal.not_at_foot }
+  bag = @bags.find_where(place => place is none) else fail Refusal.no_bags_left
+  @bags[bag] = lean.foot
+}
+
+fn Scene.gather_bag(edit self) {
+  if @stance is :climbing(_, _) { fail Refusal.on_the_ladder }
+  spot = @spot()
+  underfoot = @bags.find_where(place => place == spot)
+  beside = @bags.find_where(place => place is some(other) and is_beside(spot, other))
+  bag = (underfoot else beside) else fail Refusal.no_bag_here
+  @bags[bag] = none
 }

@@ -9,6 +9,10 @@ table move_for(key: Char) -> Move {
   'd'  => :slide_right
   'w'  => :slide_up
   's'  => :slide_down
+  '^'  => :climb_up
+  'v'  => :climb_down
+  'b'  => :drop_bag
+  'g'  => :gather_bag
   else => :set_down_or_pick_up
 }
 
@@ -72,4 +76,67 @@ test "she has to be beside the ladder to lift it" {
   expect after(moat, ">>d >>>>>>>>>>> ") fails Refusal.out_of_reach
   expect after(moat, ">>d >>>>>>>>>>>>") fails Refusal.wall
   expect after(moat, ">>d z") fails Refusal.not_carrying
+}
+
+const mossy_yard = """
+  ................V.
+  ............######
+  ............######
+  ............######
+  ............######
+  ............######
+  .H..........######
+  mmmmmmmmmmmm######
+  """
+
+// This leans the ladder at 76 degrees, and leaves her at its foot.
+const lean_it = "dddzzzzzzz>>>>>>>>> "
+
+fn shown_after(keys: Str) -> Rung? {
+  scene = after(mossy_yard, lean_it + keys)
+  scene.lean().map(lean => scene.highest_rung(lean))
+}
+
+test "on moss she slips at the rung after the one that's shown" {
+  expect shown_after("") == 5
+  expect after(mossy_yard, lean_it + "^^^^^").stance is :climbing(5, _)
+
+  fallen = after(mossy_yard, lean_it + "^^^^^^")
+  expect fallen.stance == :empty_handed(at(11, 1), none) and fallen.ladder.tilt() == level
+  expect after(mossy_yard, lean_it + "^^^^^^^") fails Refusal.not_leaning
+  expect after(mossy_yard, lean_it + "^^^^^^<<< ").stance is :carrying(_)
+}
+
+test "a sandbag gets her to the ledge, and counts only while it's on the foot" {
+  expect shown_after("b") == 6 and shown_after("bg") == 5
+  expect after(mossy_yard, lean_it + "b^^^^^^^").spot() == at(12, 7)
+  expect after(mossy_yard, lean_it + "bbbb") fails Refusal.no_bags_left
+  expect after(mossy_yard, lean_it + "b^^^^^^^g") fails Refusal.no_bag_here
+}
+
+test "she can't touch the sandbags or the ladder from a rung" {
+  keys = each("b", "g", " ", "<")
+  expect after(mossy_yard, lean_it + "b^" + keys) fails Refusal.on_the_ladder
+}
+
+test "she climbs only from the foot or from the ledge" {
+  expect after(mossy_yard, lean_it + "<<^") fails Refusal.not_at_foot
+  expect after(mossy_yard, lean_it + "v") fails Refusal.not_at_top
+}
+
+test "a ladder that won't hold at the top slips as she steps on, unless she drops sandbags" {
+  // She goes up from a patch of stone, and lowers the ladder again at 67 degrees, onto the moss.
+  yard = mossy_yard.replace("mm#", "#m#")
+  relean = lean_it + "^^^^^^^ x "
+  expect after(yard, relean).lean()?.foot == at(9, 1)
+  expect after(yard, relean + each("v", "bbv")).stance == :empty_handed(at(11, 1), none)
+  expect after(yard, relean + "bbbvvvvvvv").spot() == at(9, 1)
+}
+
+test "she finishes with the weathervane reached and the ladder home" {
+  tower = tower_of(mossy_yard)
+  there_and_back = lean_it + "b^^^^^^^>>><<<vvvvvvv"
+  expect after(mossy_yard, there_and_back + " <<<<<<<<<").is_finished(tower)
+  expect not after(mossy_yard, there_and_back + "<<<<<<<<<").is_finished(tower)
+  expect not after(mossy_yard, lean_it + "b^^^^^^^>><<vvvvvvv <<<<<<<<<").is_finished(tower)
 }
