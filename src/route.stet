@@ -1,0 +1,82 @@
+// Finds a way to finish, by trying her real moves breadth first.
+import ./footing { Bags }
+import ./geometry { Heading, Point }
+import ./scene { Move, Scene, Stance }
+import ./tower { Tower }
+
+// Scenes that differ only in where the other sandbags lie are searched as one, and again only if
+// she gets there with more in hand. That keeps the search small, but it may miss a route.
+data Position {
+  stance: Stance,
+  middle: Point,
+  tilt: Heading,
+  bags_on_foot: Bags,
+  has_reached_vane: Bool,
+}
+
+fn position_of(scene: Scene) -> Position {
+  Position {
+    stance: scene.stance,
+    middle: scene.ladder.middle,
+    tilt: scene.ladder.tilt(),
+    bags_on_foot: if scene.lean() is some(lean) { scene.bags_at(lean.foot) } else { 0 },
+    has_reached_vane: scene.has_reached_vane,
+  }
+}
+
+// `way_in` is the earlier visit, and the move from there.
+data Visit { scene: Scene, way_in: (Size, Move)? }
+
+fn is_worth_trying(scene: Scene, move: Move) -> Bool {
+  match move {
+    :drop_bag => scene.lean() is some(lean) and scene.highest_rung(lean) < lean.top
+    else => true
+  }
+}
+
+// Returns the scene after a move, unless it's refused or she slips.
+fn after(tower: Tower, scene: Scene, move: Move) -> Scene? {
+  var next = scene
+  slip = next.act(tower, move) catch _ { return none }
+  if slip is none { next } else { none }
+}
+
+fn moves_to(visits: [Visit], last: Size) -> List<Move> {
+  var moves = List<Move>(), at = last
+  while visits[at].way_in is some((earlier, move)) {
+    moves.push(move)
+    at = earlier
+  }
+
+  moves.reversed()
+}
+
+// Returns moves that finish the game from `start` without a slip, if it finds any.
+pub fn find(tower: Tower, start: Scene) -> List<Move>? {
+  var visits: List<Visit> = [Visit { scene: start, way_in: none }]
+  var most_bags = Map.of_pairs([(position_of(start), start.bags_in_hand())])
+  var at: Size = 0
+  while at < visits.size {
+    scene = visits[at].scene
+    if scene.is_finished(tower) { return moves_to(visits, at) }
+    for move in Move.all {
+      if not is_worth_trying(scene, move) { continue }
+      next = after(tower, scene, move) else continue
+      position = position_of(next)
+      if most_bags.get(position) is some(bags) and bags >= next.bags_in_hand() { continue }
+      most_bags[position] = next.bags_in_hand()
+      visits.push(Visit { scene: next, way_in: (at, move) })
+    }
+
+    at += 1
+  }
+
+  none
+}
+
+// Plays the moves from the start, and returns whether they finish with no refusal and no slip.
+pub fn finishes(tower: Tower, moves: [Move]) -> Bool {
+  var scene = Scene.new(tower)
+  for move in moves { scene = after(tower, scene, move) else return false }
+  scene.is_finished(tower)
+}
