@@ -1,0 +1,48 @@
+// One attempt at a tower: the scene, the clock and undo.
+import ./ruin { Ruin }
+import ./scene { Move, Scene, Slip }
+
+// The clock runs only when she moves, so thinking is free.
+pub const seconds_per_move = 1
+pub const seconds_per_slip = 60
+
+pub type Game {
+  pub readonly ruin: Frozen<Ruin>,
+  pub readonly scene: Scene,
+  // The scene before each move that hasn't been undone.
+  pub readonly earlier: List<Scene> = [],
+  pub readonly seconds: Int = 0,
+  pub readonly slips: Int = 0,
+}
+
+pub fn Game.new(take ruin: Frozen<Ruin>) -> Game { Game { scene: Scene.new(ruin.tower), ruin } }
+
+pub fn Game.is_finished(self) -> Bool { @scene.is_finished(@ruin.tower) }
+
+// The time that the generator's own route takes.
+pub fn Game.par_seconds(self) -> Int { @ruin.route.size * seconds_per_move }
+
+pub fn Game.play(edit self, move: Move) -> Slip? {
+  claim if fails { identical(self, old self) }
+  claim if succeeds { @earlier == old @earlier + [old @scene] }
+  claim if succeeds {
+    @seconds == old @seconds + if result is not none { 60 } else { 1 }
+  }
+
+  before = @scene
+  slip = @scene.act(@ruin.tower, move)
+  @earlier.push(before)
+  @seconds += if slip is none { seconds_per_move } else { seconds_per_slip }
+  if slip is not none { @slips += 1 }
+  slip
+}
+
+// Takes back the last move, but not the time that it took. Returns false if there's none.
+pub fn Game.undo(edit self) -> Bool {
+  claim result == ((old @earlier).size > 0)
+  claim if result { old @earlier == @earlier + [@scene] } else { @scene == old @scene }
+  claim @seconds == old @seconds
+
+  @scene = @earlier.pop() else return false
+  true
+}

@@ -1,0 +1,125 @@
+// Plays real towers, by following the route part of the way and then wandering off it.
+import random
+import ./geometry { block_size }
+import ./handling { hands_at }
+import ./ladder { Ladder }
+import ./tower { Spot, Tower }
+
+fn new_game(seed: Int) -> Game { Game.new(Frozen.of(ruin.generate(u64(seed)))) }
+
+// Plays the route up to its first sandbag, leaves that out, and climbs until she slips.
+fn climb_carelessly(edit game: Game) -> Scene {
+  route = copy game.ruin.route
+  for move in route[..route.find(:drop_bag) else panic("it needs no sandbag")] {
+    _ = game.play(move)
+  }
+
+  loop {
+    before = game.scene
+    if game.play(:climb_up) is not none { return before }
+  }
+}
+
+test "a slip costs a minute, and undo puts her back on the last rung without the minute" {
+  var game = new_game(0)
+  before = climb_carelessly(edit game)
+  seconds = game.earlier.size - 1 + 60
+  expect game.seconds == seconds and game.slips == 1 and game.scene.lean() is none
+  expect game.undo() and game.scene == before and game.seconds == seconds
+}
+
+test "the route finishes in par, and all of it can be undone" {
+  var game = new_game(1)
+  (start, route) = (game.scene, copy game.ruin.route)
+  for move in route { _ = game.play(move) }
+  expect game.is_finished() and game.seconds == game.par_seconds()
+  for _ in route { expect game.undo() }
+  expect game.scene == start and not game.undo()
+}
+
+// Returns a point of the ladder in blocks, `rungs` up from its foot.
+fn along(ladder: Ladder, rungs: F64) -> (F64, F64) {
+  (foot, top) = (ladder.foot(), ladder.top())
+  x = F64(foot.x) + F64(top.x - foot.x) * rungs / 10.0
+  y = F64(foot.y) + F64(top.y - foot.y) * rungs / 10.0
+  (x / F64(block_size), y / F64(block_size))
+}
+
+fn block_at(x: F64, y: F64) -> Spot {
+  Spot { column: x.floor().to_int_clamped(-99, 99), row: y.floor().to_int_clamped(-99, 99) }
+}
+
+// Works the number out afresh from where the ladder is: it feels under the ladder for the floor and
+// the corner, and balances the forces in floating point.
+fn measured_highest_rung(tower: Tower, scene: Scene) -> Int {
+  (foot_x, foot_y) = along(scene.ladder, 0.0)
+  (next_x, next_y) = along(scene.ladder, 1.0)
+  (cos, sin) = ((next_x - foot_x).abs(), next_y - foot_y)
+  behind = foot_x - 1e-6 * (next_x - foot_x)
+  floor = tower.block(block_at(behind, foot_y - 1e-6)) else panic("its foot is on nothing")
+  bags = scene.bags.count(bag => bag == block_at(behind, foot_y + 1e-6))
+
+  rise = [2.0, 3.0, 4.0, 5.0, 6.0, 7.0, 8.0, 9.0].first_where(height => {
+    (x, y) = along(scene.ladder, height / sin + 0.002)
+    height / sin < 10.0 and tower.is_solid(block_at(x, y - 0.01))
+  }) else panic("it's leaning on nothing")
+
+  to_corner = rise / sin
+
+  [1.0, 2.0, 3.0, 4.0, 5.0, 6.0, 7.0, 8.0, 9.0].count(rung => {
+    push = (12.0 * 5.0 + 60.0 * rung) * cos / to_corner
+    support = 72.0 + 20.0 * F64(bags) - push * cos
+    rung < to_corner - 1e-6 and push * sin <= support * F64(floor.grip) / 100.0
+  })
+}
+
+fn expect_sound(tower: Tower, scene: Scene) {
+  spot = scene.spot()
+  expect tower.has_room_at(spot)
+  for tenth in 0..=100 {
+    (x, y) = along(scene.ladder, F64(tenth) / 10.0)
+    expect not tower.is_solid(block_at(x, y + 1e-9))
+  }
+
+  is_on_floor = tower.floor_under(spot) is not none
+  (foot, top) = (along(scene.ladder, 0.0), along(scene.ladder, 10.0))
+  is_on_bridge =
+    foot.1 == F64(spot.row) and top.1 == foot.1 and foot.0 < F64(spot.column) + 0.5 < top.0
+  match scene.stance {
+    :carrying(_) => expect is_on_floor
+      and any offset in -5..=5 { scene.ladder.point_at(offset) == hands_at(spot) }
+    :empty_handed(_, _) => expect is_on_floor or is_on_bridge
+    :climbing(_, _) => {}
+  }
+
+  for bag in scene.bags {
+    expect bag is none or (bag is some(place) and tower.can_stand_at(place))
+  }
+
+  if scene.lean() is some(lean) {
+    expect scene.highest_rung(lean) == measured_highest_rung(tower, scene)
+  }
+}
+
+test "wherever she wanders, the scene is sound and the number matches the ladder's real position" {
+  set_time_limit(120s)
+  seed = each(0..6)
+  var game = new_game(seed), rng = random.new(seed), slips = 0
+  (tower, route) = (copy game.ruin.tower, copy game.ruin.route)
+  for planned in route {
+    var wandering = copy game.scene
+    for _ in 0..25 {
+      move = rng.choice(Move.all) else panic("there are moves")
+      for _ in 0..rng.between(1, 6) {
+        slip = wandering.act(tower, move) catch _ { break }
+        if slip is not none { slips += 1 }
+        expect_sound(tower, wandering)
+      }
+    }
+
+    _ = game.play(planned)
+    expect_sound(tower, game.scene)
+  }
+
+  expect slips > 0
+}
