@@ -1,0 +1,121 @@
+// The words around the picture.
+import extra/tui { Run, Style }
+import ./app { App }
+import ./game { Game }
+import ./geometry { degrees, level }
+import ./handling { Lean }
+import ./picture { danger_color, safe_color }
+import ./scene { Scene, is_beside }
+import ./tower
+
+fn plain(text: Str) -> Run { Run { text } }
+
+fn strong(text: Str, color: tui.Color = :usual) -> Run {
+  Run { text, style: Style { color, bold: true } }
+}
+
+pub fn clock(seconds: Int) -> Text { "{seconds / 60}:{(seconds % 60).zero_pad(2)}" }
+
+expect clock(0) == "0:00" and clock(3725) == "62:05"
+
+pub fn heading(game: Game) -> List<Run> {
+  goal = if game.scene.has_reached_vane { "Bring the ladder home" } else { "Reach the weathervane" }
+  [
+    strong(goal, :yellow),
+    plain("   Sandbags {game.scene.bags_in_hand()}"),
+    plain("   Time {clock(game.seconds)} (par {clock(game.par_seconds())})"),
+    plain("   Tower {game.ruin.seed}"),
+  ]
+}
+
+// The number comes first, so that it's on even the narrowest screen.
+fn forecast(scene: Scene, lean: Lean, verb: Str) -> List<Run> {
+  highest = scene.highest_rung(lean)
+  bags = scene.bags_at(lean.foot).with_noun("sandbag", "sandbags")
+  [
+    strong(
+      "{verb} to rung {highest} of {lean.top} ",
+      if highest == lean.top { safe_color } else { danger_color },
+    ),
+    strong("#".repeat(highest), safe_color),
+    strong("x".repeat(lean.top - highest), danger_color),
+    plain("  {degrees(lean.slope)}° on {lean.floor.name}, with {bags}"),
+  ]
+}
+
+// Says how the ladder is, and above all how high it will hold.
+pub fn ladder_line(game: Game) -> List<Run> {
+  scene = game.scene
+  if scene.lean() is some(lean) { return forecast(scene, lean, "Holds") }
+  if scene.preview(game.ruin.tower)?.lean is some(lean) {
+    return forecast(scene, lean, "Would hold")
+  }
+
+  if scene.stance is :carrying(_) {
+    return [plain("She's carrying the ladder at {degrees(scene.ladder.heading)}°.")]
+  }
+
+  if handling.is_bridge(game.ruin.tower, scene.ladder) {
+    [strong("Lying flat, every rung holds.", safe_color)]
+  } else {
+    [plain("The ladder has fallen, and won't hold her until she sets it down again.")]
+  }
+}
+
+// Says what came of the last key, or else what she might do next.
+pub fn message(state: App) -> List<Run> {
+  if state.game.is_finished() { return [strong(verdict(state.game), :yellow)] }
+  match state.outcome {
+    :refused(reason) => [strong(reason.message, :yellow)]
+    :blocked(_) => [strong("Clunk! The ladder would hit the masonry.", :yellow)]
+    :slipped(_, _) => [
+      strong("The ladder slips! That cost a minute. Press U to undo.", danger_color),
+    ]
+    :undone => [plain("Undone. The clock doesn't go back.")]
+    :nothing_to_undo => [plain("There's nothing to undo.")]
+    :fine => [plain(advice(state.game))]
+  }
+}
+
+fn verdict(game: Game) -> Text {
+  slips = if game.slips == 0 {
+    "without a slip"
+  } else {
+    "with {game.slips.with_noun("slip", "slips")}"
+  }
+
+  "Home in {clock(game.seconds)}, {slips}! Shift-N is the next tower."
+}
+
+fn advice(game: Game) -> Text {
+  (scene, tower) = (game.scene, game.ruin.tower)
+  if scene.stance is not :climbing(_, _) and is_beside(scene.spot(), tower.vane) {
+    return "She sets the weathervane straight. Now go home, and bring the ladder."
+  }
+
+  match scene.stance {
+    :carrying(_) if scene.preview(tower)?.lean is not none =>
+      "Space leans it there. Another angle puts its foot somewhere else."
+    :carrying(_) if scene.ladder.tilt() == level =>
+      "Space lays it flat. To climb, swing it up and take it to a ledge."
+    :carrying(_) => "Tilt it toward a ledge, with its foot near the floor."
+    :empty_handed(spot, _) if spot == tower.home and scene.has_reached_vane =>
+      "She can't go home without the ladder."
+    :empty_handed(_, none) => "Space picks it up."
+    :empty_handed(spot, some(lean)) => advice_beside(scene, spot, lean)
+    :climbing(rung, lean) if rung == lean.top => "She's on rung {rung}. ↑ steps onto the ledge."
+    :climbing(rung, lean) if rung == scene.highest_rung(lean) =>
+      "She's on rung {rung}, and the foot is creaking. The next will slip!"
+    :climbing(rung, _) => "She's on rung {rung}."
+  }
+}
+
+fn advice_beside(scene: Scene, spot: tower.Spot, lean: Lean) -> Str {
+  holds = scene.highest_rung(lean) == lean.top
+  match (is_beside(spot, lean.foot), is_beside(spot, lean.ledge), holds) {
+    (false, false, _) => "She has to be at its foot or its top to climb it."
+    (_, _, false) => "It won't hold all the way. B puts a sandbag on its foot. Space picks it up."
+    (true, _, true) => "↑ climbs. Space picks it up."
+    (false, true, true) => "↓ climbs down. Space picks it up, to haul it after her."
+  }
+}
