@@ -2,6 +2,7 @@
 import ./game { Game }
 import ./ladder { Blocked }
 import ./picture { Effect }
+import ./route
 import ./ruin { Ruin }
 import ./scene { Move, Refusal, Slip }
 import ./tower { Spot }
@@ -14,6 +15,8 @@ pub type Outcome =
   | slipped(Slip, Size)  // The number is how many of the slip's poses have been shown.
   | undone
   | nothing_to_undo
+  | hinted(List<Move>)  // The rest of a route, for as long as she follows it.
+  | no_route_found
 
 pub type App { pub readonly game: Game, pub readonly outcome: Outcome = :fine }
 
@@ -33,7 +36,17 @@ pub fn App.play(edit self, move: Move) {
     return
   }
 
-  @outcome = if slip is some(fall) { :slipped(fall, 0) } else { :fine }
+  @outcome = match (slip, @outcome) {
+    (some(fall), _) => :slipped(fall, 0)
+    (none, :hinted(moves)) if moves.first() == move => :hinted(copy moves[1..])
+    else => :fine
+  }
+}
+
+pub fn App.hint(edit self) {
+  if @game.is_finished() { return }
+  moves = route.find(@game.ruin.tower, @game.scene)
+  @outcome = if moves is some(found) { :hinted(found) } else { :no_route_found }
 }
 
 pub fn App.undo(edit self) {

@@ -4,6 +4,7 @@ import ./app { App }
 import ./game { Game }
 import ./geometry { degrees, level }
 import ./handling { Lean }
+import ./keys
 import ./picture { danger_color, safe_color }
 import ./scene { Scene, is_beside }
 import ./tower
@@ -73,6 +74,10 @@ pub fn message(state: App) -> List<Run> {
     ]
     :undone => [plain("Undone. The clock doesn't go back.")]
     :nothing_to_undo => [plain("There's nothing to undo.")]
+    :hinted(moves) => [strong("Hint: press {keys.describe(moves)}.", :cyan)]
+    :no_route_found => [
+      strong("No way on was found from here. U undoes, and Shift-R starts over.", :cyan),
+    ]
     :fine => [plain(advice(state.game))]
   }
 }

@@ -2,29 +2,14 @@
 import extra/term_ui as ui
 import extra/tui { Frame, Key, Run, Style }
 import ./app { App }
+import ./keys
 import ./picture
 import ./scene { Move }
 import ./status
 
 const pose_time = 35ms
 
-pub table key_for(move: Move) -> Key {
-  :walk_left           => :left
-  :walk_right          => :right
-  :climb_up            => :up
-  :climb_down          => :down
-  :swing_anticlockwise => :char('z')
-  :swing_clockwise     => :char('x')
-  :slide_up            => :char('w')
-  :slide_left          => :char('a')
-  :slide_down          => :char('s')
-  :slide_right         => :char('d')
-  :set_down_or_pick_up => :char(' ')
-  :drop_bag            => :char('b')
-  :gather_bag          => :char('g')
-}
-
-const key_line = "←→↑↓ move  ZX swing  WASD slide  Space set/lift  B/G bags  U undo  Q quit"
+const key_line = "←→↑↓ move  ZX swing  WASD slide  Space set/lift  BG bags  U undo  H hint  Q quit"
 
 // This runs again after every key or timer, so the state is only changed inside a handler.
 pub fn show(edit state: App) {
@@ -38,10 +23,11 @@ pub fn show(edit state: App) {
 
   if state.effect() is :falling(_, _) and ui.every("fall", pose_time) { state.tick() }
   for move in Move.all {
-    if is_pressed(key_for(move)) { state.play(move) }
+    if is_pressed(keys.key_for(move)) { state.play(move) }
   }
 
   if is_pressed(:char('u')) { state.undo() }
+  if is_pressed(:char('h')) { state.hint() }
   if is_pressed(:char('q')) { ui.quit() }
 
   // These two throw a game away, so they take Shift.

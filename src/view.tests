@@ -8,13 +8,13 @@ fn Player.new(seed: u64, size: (Int, Int) = (80, 24)) -> Player {
 }
 
 // Returns the text on the screen after these keys are typed.
-fn Player.press(edit self, keys: Str) -> Text {
-  @session.send_keys(keys)
+fn Player.press(edit self, typed: Str) -> Text {
+  @session.send_keys(typed)
   @session.render((edit provider) => with ui.View = edit provider { show(edit @state) }).text()
 }
 
 fn Player.make(edit self, moves: [Move]) -> Text {
-  for move in moves { @session.send_event(:key(key_for(move), :plain)) }
+  for move in moves { @session.send_event(:key(keys.key_for(move), :plain)) }
   @press("")
 }
 
@@ -98,4 +98,29 @@ test "a screen of any size can be drawn" {
       expect player.press("").lines().size <= rows
     }
   }
+}
+
+test "a hint lasts while it's followed, and leads home from wherever she has wandered" {
+  var player = Player.new(3)
+  expect player.press("dddzzzh").contains("Hint: press ")
+  while player.state.outcome is :hinted(moves) and moves.first() is some(move) {
+    _ = player.make([move])
+  }
+
+  expect player.state.game.is_finished()
+}
+
+test "a hint ends when she does something else" {
+  var player = Player.new(3)
+  expect player.press("h").contains("Hint: press →") and not player.press("z").contains("Hint:")
+}
+
+test "a hint sends her back for sandbags that she has wasted" {
+  var player = Player.new(2)
+  _ = player.reach_first_sandbag()
+  _ = player.press("bbb" + up.repeat(9) + " ")
+  expect player.state.game.scene.stance is :carrying(_)
+
+  _ = player.press("h")
+  expect player.state.outcome is :hinted(moves) and moves.has(:gather_bag)
 }
