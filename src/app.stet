@@ -18,7 +18,11 @@ pub type Outcome =
   | hinted(List<Move>)  // The rest of a route, for as long as she follows it.
   | no_route_found
 
-pub type App { pub readonly game: Game, pub readonly outcome: Outcome = :fine }
+pub type App {
+  pub readonly game: Game,
+  pub readonly outcome: Outcome = :fine,
+  pub is_showing_help: Bool = false,
+}
 
 pub fn App.new(take ruin: Frozen<Ruin>) -> App { App { game: Game.new(ruin) } }
 

@@ -5,6 +5,8 @@ import ./canvas { Canvas }
 import ./ruin { Ruin, ground_row, left_wall, right_wall }
 import ./tower { Floor, Spot }
 
+const cart_color: Color = :rgb(190, 150, 110)
+
 pub data Shade { red: Int, green: Int, blue: Int }
 
 pub fn Shade.color(self, lighter: Int = 0) -> Color {
@@ -103,8 +105,9 @@ fn draw_prop(edit canvas: Canvas, base: Spot, lines: [Str], color: Color) {
 pub fn draw(edit canvas: Canvas, ruin: Ruin, has_reached_vane: Bool) {
   for spot in canvas.visible_blocks() { draw_block(edit canvas, ruin, spot) }
 
-  cart = [" HOME   ", "        ", "        ", "▙▄▄▄▄▄▟ ", " O   O  "]
-  draw_prop(edit canvas, ruin.tower.home, cart, :rgb(190, 150, 110))
+  cart = ["▙▄▄▄▄▟──", " O  O   "]
+  draw_prop(edit canvas, ruin.tower.home.step(-3, 0), cart, cart_color)
+  draw_prop(edit canvas, ruin.tower.home.step(0, 3), ["HOME", " \\/ "], cart_color)
 
   // She sets it straight when she gets there.
   vane = if has_reached_vane {

@@ -68,7 +68,9 @@ pub fn message(state: App) -> List<Run> {
   if state.game.is_finished() { return [strong(verdict(state.game), :yellow)] }
   match state.outcome {
     :refused(reason) => [strong(reason.message, :yellow)]
-    :blocked(_) => [strong("Clunk! The ladder would hit the masonry.", :yellow)]
+    :blocked(_) => [
+      strong("Clunk! It would hit the masonry. Slide it, swing it or step away.", :yellow),
+    ]
     :slipped(_, _) => [
       strong("The ladder slips! That cost a minute. Press U to undo.", danger_color),
     ]
@@ -99,6 +101,7 @@ fn advice(game: Game) -> Text {
   }
 
   match scene.stance {
+    _ if game.seconds == 0 => "The tower is to the right. Press ? for how to play, or H for a hint."
     :carrying(_) if scene.preview(tower)?.lean is not none =>
       "Space leans it there. Another angle puts its foot somewhere else."
     :carrying(_) if scene.ladder.tilt() == level =>

@@ -2,6 +2,7 @@
 import extra/term_ui as ui
 import extra/tui { Frame, Key, Run, Style }
 import ./app { App }
+import ./help
 import ./keys
 import ./picture
 import ./scene { Move }
@@ -9,7 +10,7 @@ import ./status
 
 const pose_time = 35ms
 
-const key_line = "←→↑↓ move  ZX swing  WASD slide  Space set/lift  BG bags  U undo  H hint  Q quit"
+const key_line = "←→↑↓ move  ZX swing  WASD slide  Space set/lift  BG bags  U undo  ? help  Q quit"
 
 // This runs again after every key or timer, so the state is only changed inside a handler.
 pub fn show(edit state: App) {
@@ -33,6 +34,9 @@ pub fn show(edit state: App) {
   // These two throw a game away, so they take Shift.
   if ui.is_pressed(:char('R')) { state.start_over() }
   if ui.is_pressed(:char('N')) { state.next_tower() }
+
+  if ui.is_pressed(:char('?')) { state.is_showing_help = true }
+  if state.is_showing_help and help.show() { state.is_showing_help = false }
 }
 
 // The screen names letters in capitals, so those work too.

@@ -124,3 +124,11 @@ test "a hint sends her back for sandbags that she has wasted" {
   _ = player.press("h")
   expect player.state.outcome is :hinted(moves) and moves.has(:gather_bag)
 }
+
+test "the help fits the screen, and takes the keys until it's closed" {
+  var player = Player.new(0)
+  screen = player.press("?zh")
+  expect screen.contains("Reach the weathervane, and then") and screen.contains("Esc closes this.")
+  expect not player.press("q").contains("Esc closes") and not player.session.has_quit()
+  expect player.state.game.seconds == 0
+}

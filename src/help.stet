@@ -1,0 +1,51 @@
+// How to play.
+import extra/term_ui as ui
+import extra/tui { Key, Run, Style }
+import ./scenery
+import ./tower { Floor }
+
+const story = """
+  Reach the weathervane, and then carry the ladder back to your cart.
+  A steep ladder holds higher than a shallow one. So does one on a rough
+  floor, or with sandbags on its foot. A sandbag stays where you put it,
+  and you'll want it there again on the way down.
+  """
+
+const controls = """
+  ← →      walk                 Z X      swing the ladder
+  ↑ ↓      climb a rung         W A S D  slide it through your hands
+  Space    lean it, lay it flat or pick it up
+  B G      put a sandbag on its foot, or gather one
+  U        undo                 H        hint
+  Shift-R  start over           Shift-N  the next tower
+  """
+
+const closing_keys: List<Key> = [:escape, :enter, :char(' '), :char('?'), :char('q'), :char('Q')]
+
+fn floor_samples() -> List<Run> {
+  var runs: List<Run> = [Run { text: "Best to worst:" }]
+  for floor in Floor.all {
+    (color, background) = scenery.colors_of(floor)
+    runs.push(Run { text: " " })
+    runs.push(Run { text: scenery.pattern(floor), style: Style { color, background } })
+    runs.push(Run { text: " {floor.name} " })
+  }
+
+  runs
+}
+
+// Shows the help, and returns true when the player closes it.
+pub fn show() -> Bool {
+  var is_closed = false
+  ui.dialog("help", "One Long Ladder", width: :fixed(76), gap: 1, () => {
+    ui.text(story)
+    ui.styled_text(floor_samples())
+    ui.text(controls)
+    ui.text("A move takes a second, and a slip a minute. Esc closes this.")
+    for key in closing_keys {
+      if ui.is_pressed(key) { is_closed = true }
+    }
+  })
+
+  is_closed
+}
