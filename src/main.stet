@@ -1,4 +1,4 @@
-// one-long-ladder [--tower N]
+// one-long-ladder [TOWER]
 //
 // Plays the game on the terminal until the user quits.
 import cli
@@ -12,10 +12,10 @@ import ./view
 
 // Carry one long ladder up a ruined tower to its weathervane, and bring it home again.
 data Options {
-  tower: u64?,  // play tower number N, and not a random one
+  tower: u64?,  // the number of the tower to play, in place of a random one
 }
 
-Options is cli.Cli { tower as "--tower N" }
+Options is cli.Cli { tower as "TOWER" }
 
 // A random tower's number is short enough to remember.
 const random_towers = 100_000

@@ -36,3 +36,15 @@ test "it says so if there's no terminal" {
   Terminal.attached = false
   expect main() == 1 and Log.lines.any(line => line.contains("can't use the terminal"))
 }
+
+test "a number chooses the tower" {
+  run_as_written()
+  Env.arguments = ["4141"]
+  Stdin.after(1s, "q")
+  expect main() == 0 and Stdout.out.contains("4141")
+}
+
+test "a tower's number has to be a whole number that isn't negative" {
+  Env.arguments = [each("-1", "tall", "18446744073709551616")]
+  expect main() == 2
+}

@@ -1,18 +1,34 @@
-// Types into the built program, PROGRAM, on a terminal of its own, and checks what it draws.
-//
-// Keep this to starting, a key or two and quitting. Test whole screens with a ui.Session.
+// Plays a whole tower in the built program, PROGRAM, on a terminal of its own, by reading its hints
+// off the screen.
 import exec
 import net
 import settings
 import tasks
 import extra/tui
 
-// Plays the program's output on `screen`, which is a terminal emulator, until that shows `text`.
+// Plays the program's output on `screen`, which is a terminal emulator, until a whole frame shows
+// `text`.
 fn wait_for(terminal: net.Conn, edit screen: tui.Pane, text: Str) {
-  while not screen.frame(0).text().contains(text) {
+  while screen.is_updating() or not screen.frame(0).text().contains(text) {
     output = tasks.limit_waits(10s, () => terminal.next()) catch _ { none }
     _ = screen.push(output else panic("it didn't show {text}, but {screen.frame(0).text()}"))
   }
+}
+
+table bytes_for(key_name: Str) -> Str {
+  "←"     => "\x1b[D"
+  "→"     => "\x1b[C"
+  "↑"     => "\x1b[A"
+  "↓"     => "\x1b[B"
+  "Space" => " "
+  else    => key_name
+}
+
+// Returns the first key that a hint names, and how many times to press it.
+fn first_run(screen: Str) -> (Text, Int) {
+  (_, some(hint)) = screen.cut_text("Hint: press ") else panic("there's no hint in {screen}")
+  words = hint.lines()[0].cut(',').0.trim().trim_suffix(".").words().list()
+  (bytes_for(words[0]), if words.size == 1 { 1 } else { words[1].to_int() else panic("no count") })
 }
 
 fn main() {
@@ -25,13 +41,21 @@ fn main() {
     input_permit: exec.any_input(),
   }
 
-  // To pass arguments, write "{program} ARG" in place of `program`.
-  :started(child) = exec.start(program, options) else panic("it didn't start")
+  :started(child) = exec.start("{program} 2", options) else panic("it didn't start")
   terminal = Exec.stream(child, :input) else panic("it has no terminal")
   var screen = tui.Pane.new(80, 24, 0)
   wait_for(terminal, edit screen, "Time 0:00")
-  terminal.add("z".bytes)
-  wait_for(terminal, edit screen, "Time 0:01")
+  terminal.add("h".bytes)
+  wait_for(terminal, edit screen, "Hint: press ")
+  var seconds = 0
+  while not screen.frame(0).text().contains("Home in") {
+    (key, times) = first_run(screen.frame(0).text())
+    terminal.add(key.repeat(times).bytes)
+    seconds += times
+    wait_for(terminal, edit screen, "Time {seconds / 60}:{(seconds % 60).zero_pad(2)}")
+  }
+
+  wait_for(terminal, edit screen, "without a slip")
   terminal.add("q".bytes)
 
   // Read to the end, since it can't end while the terminal's buffer is full.
