@@ -14,7 +14,7 @@ pub const left_wall = 16
 pub const right_wall = 53
 pub const ground_row = 4
 const width = right_wall + 5
-const storeys = 3
+const storeys = 4
 const max_rise = 8
 const turret_width = 5
 
@@ -73,7 +73,7 @@ fn draw_plan(edit rng: Rng) -> (Tower, Int) {
   tower.home = Spot { column: 6, row: ground_row }
 
   // What each climb costs in sandbags, at its best angle. They add up to no more than she has.
-  var prices: [Bags; storeys + 1] = [1, 1, rng.between(0, 1), 0]
+  var prices: [Bags; storeys + 1] = [1, 1, rng.between(0, 1), 0, 0]
   rng.shuffle(edit prices)
 
   var entry = Spot { column: left_wall, row: ground_row }, toward = 1
@@ -141,8 +141,8 @@ fn add_obstacles(
   var kinds = copy choices
   rng.shuffle(edit kinds)
 
-  // There's always a pit on the ground floor.
-  if storey.entry.row == ground_row { kinds.sort_by(kind => kind is not :gap) }
+  // There's always a pit on the ground floor. A gap needs the most room, so it often goes first.
+  if storey.entry.row == ground_row or rng.chance(0.4) { kinds.sort_by(kind => kind is not :gap) }
 
   var at = storey.entry.step(storey.toward * rng.between(4, 5), 0)
   for kind in kinds {
@@ -153,12 +153,19 @@ fn add_obstacles(
       :raised_doorway => 1
     }
 
-    end = at.step(storey.toward * (span - 1), 0)
-    if (last_column - end.column) * storey.toward < 0 { continue }
-    if kind is :gap and is_over_a_wall(tower, at, end) { continue }
-    build_obstacle(edit tower, kind, at, end, storey.rise)
+    var start = at, end = at.step(storey.toward * (span - 1), 0)
+    while kind is :gap and fits(end, storey, last_column) and is_over_a_wall(tower, start, end) {
+      (start, end) = (start.step(storey.toward, 0), end.step(storey.toward, 0))
+    }
+
+    if not fits(end, storey, last_column) { continue }
+    build_obstacle(edit tower, kind, start, end, storey.rise)
     at = end.step(storey.toward * rng.between(4, 5), 0)
   }
+}
+
+fn fits(end: Spot, storey: Storey, last_column: Int) -> Bool {
+  (last_column - end.column) * storey.toward >= 0
 }
 
 // A gap there would leave the wall below hanging from nothing.
