@@ -20,7 +20,12 @@ pub fn clock(seconds: Int) -> Text { "{seconds / 60}:{(seconds % 60).zero_pad(2)
 expect clock(0) == "0:00" and clock(3725) == "62:05"
 
 pub fn heading(game: Game) -> List<Run> {
-  goal = if game.scene.has_reached_vane { "Bring the ladder home" } else { "Reach the weathervane" }
+  goal = match (game.scene.has_reached_vane, game.is_finished()) {
+    (false, _) => "Reach the weathervane"
+    (true, false) => "Bring the ladder home"
+    (true, true) => "The job is done"
+  }
+
   [
     strong(goal, :yellow),
     plain("   Sandbags {game.scene.bags_in_hand()}"),
@@ -45,15 +50,22 @@ fn forecast(scene: Scene, lean: Lean, verb: Str) -> List<Run> {
 }
 
 // Says how the ladder is, and above all how high it will hold.
-pub fn ladder_line(game: Game) -> List<Run> {
-  scene = game.scene
+pub fn ladder_line(state: App) -> List<Run> {
+  (game, scene) = (state.game, state.game.scene)
+  if state.outcome is :slipped(_, _) { return [plain("Its foot skids out from under her.")] }
   if scene.lean() is some(lean) { return forecast(scene, lean, "Holds") }
   if scene.preview(game.ruin.tower)?.lean is some(lean) {
     return forecast(scene, lean, "Would hold")
   }
 
   if scene.stance is :carrying(_) {
-    return [plain("She's carrying the ladder at {degrees(scene.ladder.heading)}°.")]
+    angle = if scene.ladder.tilt() == level {
+      "level"
+    } else {
+      "at {degrees(scene.ladder.heading)}°"
+    }
+
+    return [plain("She's carrying the ladder {angle}.")]
   }
 
   if handling.is_bridge(game.ruin.tower, scene.ladder) {
@@ -92,6 +104,24 @@ fn verdict(game: Game) -> Text {
   }
 
   "Home in {clock(game.seconds)}, {slips}! Shift-N is the next tower."
+}
+
+// The lines of the notice that's put up over a finished game.
+pub fn report(game: Game) -> List<Text> {
+  over_par = game.seconds - game.par_seconds()
+  stars = if 2 * over_par <= game.par_seconds() {
+    3
+  } else if over_par <= 2 * game.par_seconds() {
+    2
+  } else {
+    1
+  }
+
+  [
+    "The weathervane turns again",
+    "★ ".repeat(stars) + "☆ ".repeat(3 - stars),
+    "{clock(game.seconds)}, against a par of {clock(game.par_seconds())}",
+  ]
 }
 
 fn advice(game: Game) -> Text {

@@ -9,16 +9,19 @@ import ./scene { Move }
 import ./status
 
 const pose_time = 35ms
+const notice_width = 36
 
 const key_line = "←→↑↓ move  ZX swing  WASD slide  Space set/lift  BG bags  U undo  ? help  Q quit"
 
 // This runs again after every key or timer, so the state is only changed inside a handler.
 pub fn show(edit state: App) {
   line(status.heading(state.game))
-  ui.canvas(
-    (edit frame) => picture.draw(edit frame, state.game.ruin, state.game.scene, state.effect())
-  )
-  line(status.ladder_line(state.game))
+  ui.canvas((edit frame) => {
+    picture.draw(edit frame, state.game.ruin, state.game.scene, state.effect())
+    if state.game.is_finished() { put_notice(edit frame, status.report(state.game)) }
+  })
+
+  line(status.ladder_line(state))
   line(status.message(state))
   line([Run { text: key_line, style: Style { dim: true } }])
 
@@ -43,6 +46,15 @@ pub fn show(edit state: App) {
 fn is_pressed(key: Key) -> Bool {
   ui.is_pressed(key)
     or (key is :char(letter) and letter is 'a'..='z' and ui.is_pressed(:char(letter.upper_ascii())))
+}
+
+fn put_notice(edit frame: Frame, lines: [Text]) {
+  style = Style { color: :black, background: :yellow, bold: true }
+  left = (frame.columns - notice_width) / 2
+  for row in 0..lines.size + 2 { frame.put(left, row + 2, " ".repeat(notice_width), style) }
+  for row, text in lines {
+    frame.put((frame.columns - text.char_count()) / 2, row + 3, text, style)
+  }
 }
 
 fn line(runs: [Run]) {

@@ -132,3 +132,17 @@ test "the help fits the screen, and takes the keys until it's closed" {
   expect not player.press("q").contains("Esc closes") and not player.session.has_quit()
   expect player.state.game.seconds == 0
 }
+
+test "a finished game gets fewer stars for a longer time" {
+  var player = Player.new(0)
+  route = copy player.state.game.ruin.route
+  (wasted_pars, stars) = each((0, "★ ★ ★"), (1, "★ ★ ☆"), (3, "★ ☆ ☆"))
+  for _ in 0..wasted_pars * route.size {
+    player.state.play(:walk_left)
+    player.state.undo()
+  }
+
+  for move in route { player.state.play(move) }
+  screen = player.press("")
+  expect screen.contains("The job is done") and screen.contains(stars)
+}
