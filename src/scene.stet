@@ -116,6 +116,9 @@ pub spec fn is_next_to(spot: Spot, other: Spot) -> Bool {
 pub fn Scene.act(edit self, tower: Tower, move: Move) -> Slip? {
   claim if fails { self == old self }
 
+  // A move can't make a new ladder somewhere else, so it has to shift or swing the one there is.
+  claim Ladder.new never called
+
   // The number is right: she slips on any rung above it, and stays on any other.
   claim if rung_tried(old @stance, move) is some(rung) and (old self).lean() is some(lean) {
     succeeds
