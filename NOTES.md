@@ -12,3 +12,17 @@
 5. Every tower can be finished with the sandbags that she's given.
 6. She finishes only by reaching the weathervane and then bringing the ladder home.
 7. No sandbag appears or vanishes, and she never stands in stone or on thin air.
+
+## Other rules
+- The ladder is 10 blocks long, with a rung at each block. It's held at one of 32 angles, by a rung or an end, two blocks above her feet.
+- It may rest on a block's top, but not touch its sides or its underside. It has no thickness: the second rail in the picture is only for show.
+- It keeps its angle when it's set down or picked up, and moves at most three blocks in a straight line, to the nearest place that fits.
+- It leans only on the corner of a ledge that's 2 to 9 blocks above its foot, with room for her on every rung. It won't lean on a bare wall or stand upright.
+- It's laid flat only with a floor under each end, and then it always holds. She can't lift it while it's holding her up.
+- She weighs 60 kg, the ladder 12 and a sandbag 20. The ledge's corner is smooth. The sandbags that she carries don't count, and a ladder with nobody on it stays put.
+- She's three blocks tall, steps up or down one block, and never jumps or walks off an edge.
+- She reaches the foot, the top, a sandbag or the weathervane from the same block or the next. From the ledge she can drop a sandbag on the foot, but not get it back.
+- In a slip she falls straight down, and the ladder skids until it lies flat or jams. Its sandbags stay where they were. She can carry on from there, if she can reach it.
+- The game ends when she's under the HOME sign with the ladder, after the weathervane. The sandbags needn't come home.
+- Par is the time of the route that the generator found. Up to one and a half times par earns three stars, and up to three times par earns two.
+- Nothing is saved. A tower's number always gives the same tower.
