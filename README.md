@@ -24,9 +24,9 @@ It's best at 80 by 24 or larger, in a font that has Braille characters.
 Tilt the ladder toward a ledge, and a dotted line shows where it would lean. The line under the picture says how high it will hold, as in `Holds to rung 3 of 7`. A steeper angle, a rougher floor and sandbags all raise that number. The angle also decides which patch of floor the foot lands on, and a sandbag stays behind when she climbs, so the steepest lean isn't always the best. A move takes a second, and a slip takes a minute.
 
 ## What's proved
-- **The ladder never passes through masonry.** No point of it is in a block at any instant of a shift or a swing, and nothing else can move it, even in a slip. That it's refused only when it really would hit is tested, against a model.
+- **The ladder never passes through masonry.** No point of it is in a block at any instant of a shift or a swing, and every move that she makes with it, even a slip, is made of those. That it's refused only when it really would hit is tested, against a model.
 - **The ladder is the same length at every angle.**
-- **The highest rung is right.** For a given angle, height, floor and number of sandbags, the forces balance within the floor's grip on every rung up to that number, and on none above it. She slips just when she steps above it, from either end, and it can't change while she's on the ladder. Finding those four facts from where the ladder stands, and printing the number, are only tested.
+- **The highest rung is right.** For a given angle, height, floor and number of sandbags, the forces balance within the floor's grip on every rung up to that number, and on none between it and the ledge. She slips just when she steps above it, from either end, and it can't change while she's on the ladder. Finding those four facts from where the ladder stands, and printing the number, are only tested.
 - **A sandbag, a rougher floor or a lower rung never causes a slip.**
 - **A slip costs a minute, and undo puts back everything else** but the count of slips. A move that's refused changes nothing.
 - **The weathervane counts only once she has stood beside it.**

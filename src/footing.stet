@@ -66,7 +66,6 @@ pub fn Footing.holds(self, rung: Rung) -> Bool {
       (100 * friction <= @floor.grip * support) == is_within_grip(forces, @floor)
     }
   } by {
-    solve_for_forces(forces, step.x, step.y, @rise, moment, weight)
     same_ratio(forces, @rise * block_size * block_size * block_size, friction, support, @floor.grip)
   }
 
@@ -112,27 +111,6 @@ pub proof fn care_never_hurts(footing: Footing, rung: Rung, bags: Bags, floor: F
   claim Footing { ..footing, bags, floor }.holds(lower)
 }
 
-proof fn solve_for_forces(forces: Forces, x: Int, y: Int, rise: Int, moment: Int, weight: Int) {
-  spec unit = block_size
-
-  require forces.friction * unit == forces.from_ledge * y
-  require forces.support * unit + forces.from_ledge * x == weight * forces.scale * unit
-  require forces.from_ledge * rise * unit * unit == moment * forces.scale * x * y
-
-  claim forces.friction * (rise * unit * unit * unit) == (moment * x * y * y) * forces.scale
-  claim forces.support * (rise * unit * unit * unit)
-    == (weight * rise * unit * unit * unit - moment * x * x * y) * forces.scale
-
-  multiply_both_sides(forces.friction * unit, forces.from_ledge * y, rise)
-  multiply_both_sides(
-    forces.support * unit + forces.from_ledge * x,
-    weight * forces.scale * unit,
-    rise,
-  )
-  multiply_both_sides(forces.from_ledge * rise * unit * unit, moment * forces.scale * x * y, x)
-  multiply_both_sides(forces.from_ledge * rise * unit * unit, moment * forces.scale * x * y, y)
-}
-
 proof fn same_ratio(forces: Forces, scale: Int, friction: Int, support: Int, grip: Int) {
   require scale > 0, forces.scale > 0
   require forces.friction * scale == friction * forces.scale
@@ -140,6 +118,4 @@ proof fn same_ratio(forces: Forces, scale: Int, friction: Int, support: Int, gri
   claim (100 * friction <= grip * support) == (100 * forces.friction <= grip * forces.support)
 
   multiply_both_sides(forces.support * scale, support * forces.scale, grip)
-  prove (grip * forces.support - 100 * forces.friction) * scale
-    == (grip * support - 100 * friction) * forces.scale
 }

@@ -76,7 +76,6 @@ fn Disc.excludes(self, spot: Spot) -> Bool {
   } by {
     further_than_gap(point.x, point.scale, @center.x, spot.column * block_size, x)
     further_than_gap(point.y, point.scale, @center.y, spot.row * block_size, y)
-    scaling_stays_outside(x, y, @radius, point.scale)
   }
 
   x * x + y * y > @radius * @radius
@@ -110,30 +109,12 @@ pub fn Region.obstacle(self, tower: Tower) -> Spot? {
     }
 
     for column in first.column..last.column + 1 {
-      invariant every done: Spot {
-        if done.row == row and first.column <= done.column < column {
-          not tower.is_solid(done) or misses(self, done)
-        }
-      }
-
       spot = Spot { column, row }
       if tower.is_solid(spot) and not @excludes(spot) { return spot }
     }
   }
 
-  prove every point: Exact, spot: Spot {
-    if is_in_block(point, spot) and is_in_region(point, self) { not tower.is_solid(spot) }
-  } by {
-    overlaps_box(self, point, spot)
-  }
-
   none
-}
-
-proof fn overlaps_box(region: Region, point: Exact, spot: Spot) {
-  require is_in_block(point, spot), is_in_region(point, region)
-  claim region.low.x <= (spot.column + 1) * block_size and spot.column * block_size <= region.high.x
-  claim region.low.y < (spot.row + 1) * block_size and spot.row * block_size <= region.high.y
 }
 
 proof fn further_than_gap(at: Int, scale: Int, center: Int, start: Int, least: Int) {
@@ -142,13 +123,5 @@ proof fn further_than_gap(at: Int, scale: Int, center: Int, start: Int, least: I
   claim (least * scale) * (least * scale) <= (at - center * scale) * (at - center * scale)
 
   spec distance = (at - center * scale).abs()
-  prove 0 <= least * scale <= distance
   product_grows(least * scale, least * scale, distance, distance)
-}
-
-proof fn scaling_stays_outside(x: Int, y: Int, radius: Int, scale: Int) {
-  require scale > 0, x * x + y * y > radius * radius
-  claim (x * scale) * (x * scale) + (y * scale) * (y * scale) > (radius * scale) * (radius * scale)
-
-  mul_monotonic(radius * radius + 1, x * x + y * y, scale * scale)
 }

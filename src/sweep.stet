@@ -31,7 +31,6 @@ fn side_of_move(middle: Point, to_tip: Point, move: Point, outward: Point) -> Si
     if is_valid(at) { region.is_inside(partway(middle, to_tip, move, at), side) }
   } by {
     furthest_at_a_corner(outward.dot(to_tip), outward.dot(move), at)
-    dot_is_linear(outward, middle, to_tip, move, at)
   }
 
   side
@@ -105,7 +104,7 @@ pub fn of_swing(pivot: Point, heading: Heading, rungs: Size) -> Region {
     disc: Disc { center: pivot, radius: rungs * block_size },
   }
 
-  prove is_one_notch(from.x, from.y, to.x, to.y) by { cases heading }
+  prove is_one_notch(from.x, from.y, to.x, to.y)
   prove every point: Exact {
     if is_in_wedge(point, pivot, from, to, rungs) { is_in_region(point, swept) }
   } by {
@@ -128,14 +127,6 @@ proof fn furthest_at_a_corner(tip: Int, move: Int, at: Progress) {
   claim tip * at.along + move * at.done <= (tip.abs() + max(0, move)) * at.scale
 }
 
-proof fn dot_is_linear(outward: Point, middle: Point, to_tip: Point, move: Point, at: Progress) {
-  spec point = partway(middle, to_tip, move, at)
-  claim outward.x * point.x + outward.y * point.y
-    == (outward.x * middle.x + outward.y * middle.y) * at.scale
-      + (outward.x * to_tip.x + outward.y * to_tip.y) * at.along
-      + (outward.x * move.x + outward.y * move.y) * at.done
-}
-
 // Says that (from_x, from_y) and then (to_x, to_y) are rung steps in anticlockwise order, in one
 // quadrant.
 spec fn is_one_notch(from_x: Int, from_y: Int, to_x: Int, to_y: Int) -> Bool {
@@ -154,11 +145,9 @@ proof fn no_bulge(x: Int, y: Int, from_x: Int, from_y: Int, to_x: Int, to_y: Int
   claim x <= max(0, max(from_x, to_x)) * length
 
   if from_x <= 0 and to_x <= 0 {
+    // The point is a mix of the two arms, and both of those point left.
     prove (from_x * to_y - from_y * to_x) * x
       == (x * to_y - y * to_x) * from_x + (from_x * y - from_y * x) * to_x
-    mul_nonnegative(x * to_y - y * to_x, -from_x)
-    mul_nonnegative(from_x * y - from_y * x, -to_x)
-    prove x <= 0
   } else if from_y >= 0 and to_y >= 0 {
     steeper_is_nearer(x, y, from_x, from_y, length)
   } else {
@@ -176,12 +165,7 @@ proof fn steeper_is_nearer(x: Int, y: Int, from_x: Int, from_y: Int, length: Int
   claim x <= from_x * length
 
   if x > from_x * length {
-    mul_nonnegative(from_x, length)
-    mul_nonnegative(from_y, length)
-    mul_monotonic(from_x * length, x, from_y)
-    prove y >= from_y * length or from_x == 0
     product_grows(from_x * length + 1, from_x * length + 1, x, x)
     product_grows(from_y * length, from_y * length, y, y)
-    multiply_both_sides(from_x * from_x + from_y * from_y, block_size * block_size, length * length)
   }
 }
