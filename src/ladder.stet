@@ -16,8 +16,76 @@ pub type Ladder { pub readonly middle: Point, pub readonly heading: Heading }
 // The ladder would have hit this block.
 pub data Blocked { block: Spot }
 
+// One point of the ladder, at one instant of a straight move from one pose to the other.
+pub spec fn point_between(from: Ladder, to: Ladder, at: Progress) -> Exact {
+  step = direction(from.heading)
+  (start, end) = (from.middle, to.middle)
+  Exact {
+    x: start.x * at.scale + step.x * half_length * at.along + (end.x - start.x) * at.done,
+    y: start.y * at.scale + step.y * half_length * at.along + (end.y - start.y) * at.done,
+    scale: at.scale,
+  }
+}
+
+// Says that no point of the ladder is in masonry.
+pub spec fn is_clear(tower: Tower, ladder: Ladder) -> Bool {
+  opaque
+  every at: Progress {
+    if sweep.is_valid(at) { not is_in_masonry(point_between(ladder, ladder, at), tower) }
+  }
+}
+
+// Says that the ladder goes straight from one pose to the other, and is never in masonry.
+pub spec fn is_clear_shift(tower: Tower, from: Ladder, to: Ladder) -> Bool {
+  opaque
+  from.heading == to.heading and every at: Progress {
+    if sweep.is_valid(at) { not is_in_masonry(point_between(from, to, at), tower) }
+  }
+}
+
+// Says that the rung at `offset` is at this point.
+pub spec fn has_rung_at(ladder: Ladder, offset: Int, point: Point) -> Bool {
+  step = direction(ladder.heading)
+  point.x == ladder.middle.x + step.x * offset and point.y == ladder.middle.y + step.y * offset
+}
+
+// Says that the ladder turns one notch anticlockwise about a rung, and is never in masonry.
+pub spec fn is_clear_swing(tower: Tower, from: Ladder, to: Ladder) -> Bool {
+  opaque
+  to.heading == (from.heading + 1) % full_turn and any pivot: Point {
+    any offset: Offset { is_clear_about(tower, from, to, pivot, offset) }
+  }
+}
+
+pub spec fn is_clear_about(
+  tower: Tower,
+  from: Ladder,
+  to: Ladder,
+  pivot: Point,
+  offset: Offset,
+) -> Bool {
+  has_rung_at(from, offset, pivot) and has_rung_at(to, offset, pivot) and every point: Exact {
+    if is_in_masonry(point, tower) {
+      not is_swung_over(point, pivot, offset, from.heading, to.heading)
+    }
+  }
+}
+
+// Says that one shift or swing takes the ladder between these poses, and that it's never in masonry
+// on the way or at the end. A clockwise swing covers what the swing back would.
+pub spec fn is_clear_move(tower: Tower, from: Ladder, to: Ladder) -> Bool {
+  is_clear(tower, to)
+    and (is_clear_shift(tower, from, to)
+      or is_clear_swing(tower, from, to)
+      or is_clear_swing(tower, to, from))
+}
+
 // Puts a ladder into the world, at the start of a game.
 pub fn Ladder.new(tower: Tower, middle: Point, heading: Heading) -> Ladder {
+  claim if succeeds {
+    result.middle == middle and result.heading == heading and is_clear(tower, result)
+  }
+
   var ladder = Ladder { middle, heading }
   ladder.shift(tower, Point { x: 0, y: 0 })
   ladder
@@ -60,9 +128,23 @@ pub fn Ladder.shift(edit self, tower: Tower, move: Point) {
     }
   }
 
-  swept = sweep.of_move(@middle, direction(@heading).times(half_length), move)
+  claim if succeeds {
+    is_clear_shift(tower, old self, self) and is_clear(tower, self)
+  }
+
+  spec from = self
+  to_tip = direction(@heading).times(half_length)
+  swept = sweep.of_move(@middle, to_tip, move)
   if swept.obstacle(tower) is some(block) { fail Blocked { block } }
   @middle = @middle.plus(move)
+
+  prove every at: Progress {
+    if sweep.is_valid(at) { not is_in_masonry(point_between(from, self, at), tower) }
+  } by {
+    prove point_between(from, self, at) == partway(from.middle, to_tip, move, at)
+  }
+
+  proof clear_after_shift(tower, from, self)
 }
 
 // Says whether either end's arm passes over the point, as the ladder swings anticlockwise about the
@@ -102,6 +184,9 @@ pub fn Ladder.swing(edit self, tower: Tower, offset: Offset, spin: Spin) {
     }
   }
 
+  claim if succeeds { is_clear_move(tower, old self, self) }
+
+  spec from = self
   pivot = @point_at(offset)
   heading = turned(@heading, spin)
   first = if spin is :anticlockwise { @heading } else { heading }
@@ -112,4 +197,75 @@ pub fn Ladder.swing(edit self, tower: Tower, offset: Offset, spin: Spin) {
   }
 
   self = Ladder { middle: pivot.minus(direction(heading).times(offset)), heading }
+
+  spec earlier = if spin is :anticlockwise { from } else { self }
+  spec later = if spin is :anticlockwise { self } else { from }
+  prove is_clear_about(tower, earlier, later, pivot, offset)
+  proof clear_around_swing(tower, earlier, later, pivot, offset)
+}
+
+proof fn clear_after_shift(tower: Tower, from: Ladder, to: Ladder) {
+  require is_clear_shift(tower, from, to)
+  claim is_clear(tower, to)
+
+  prove every at: Progress {
+    if sweep.is_valid(at) { not is_in_masonry(point_between(to, to, at), tower) }
+  } by {
+    spec end = Progress { ..at, done: at.scale }
+    prove sweep.is_valid(end) and point_between(to, to, at) == point_between(from, to, end)
+  }
+}
+
+// The wedges of a swing include the ladder itself, as it starts and as it ends.
+proof fn clear_around_swing(tower: Tower, from: Ladder, to: Ladder, pivot: Point, offset: Offset) {
+  require to.heading == (from.heading + 1) % full_turn
+  require is_clear_about(tower, from, to, pivot, offset)
+  claim is_clear_swing(tower, from, to), is_clear(tower, from), is_clear(tower, to)
+
+  prove every at: Progress {
+    if sweep.is_valid(at) { not is_in_masonry(point_between(from, from, at), tower) }
+  } by {
+    is_on_an_arm(from, pivot, offset, from.heading, to.heading, at)
+  }
+
+  prove every at: Progress {
+    if sweep.is_valid(at) { not is_in_masonry(point_between(to, to, at), tower) }
+  } by {
+    is_on_an_arm(to, pivot, offset, from.heading, to.heading, at)
+  }
+}
+
+proof fn is_on_an_arm(
+  ladder: Ladder,
+  pivot: Point,
+  offset: Offset,
+  from: Heading,
+  to: Heading,
+  at: Progress,
+) {
+  require to == (from + 1) % full_turn, ladder.heading == from or ladder.heading == to
+  require has_rung_at(ladder, offset, pivot), sweep.is_valid(at)
+  claim is_swung_over(point_between(ladder, ladder, at), pivot, offset, from, to)
+
+  spec point = point_between(ladder, ladder, at)
+  spec step = direction(ladder.heading)
+  spec first = direction(from)
+  spec last = direction(to)
+  spec out = half_length * at.along - offset * at.scale
+  prove first.x * last.y - first.y * last.x >= 0 by { cases from }
+  prove point.x - pivot.x * at.scale == step.x * out
+  prove point.y - pivot.y * at.scale == step.y * out
+  if out >= 0 {
+    sweep.edge_is_in_wedge(point, pivot, first, last, half_length - offset, step, out)
+  } else {
+    sweep.edge_is_in_wedge(
+      point,
+      pivot,
+      first.times(-1),
+      last.times(-1),
+      half_length + offset,
+      step.times(-1),
+      -out,
+    )
+  }
 }

@@ -122,6 +122,32 @@ pub fn of_swing(pivot: Point, heading: Heading, rungs: Size) -> Region {
   swept
 }
 
+// A wedge includes the arm where it starts and ends. The point is `out / scale` rungs along it.
+pub proof fn edge_is_in_wedge(
+  point: Exact,
+  pivot: Point,
+  from: Point,
+  to: Point,
+  rungs: Int,
+  edge: Point,
+  out: Int,
+) {
+  require edge == from or edge == to, from.x * to.y - from.y * to.x >= 0
+  require edge.x * edge.x + edge.y * edge.y == block_size * block_size
+  require point.scale > 0, 0 <= out <= rungs * point.scale
+  require point.x - pivot.x * point.scale == edge.x * out
+  require point.y - pivot.y * point.scale == edge.y * out
+  claim is_in_wedge(point, pivot, from, to, rungs)
+
+  spec x = point.x - pivot.x * point.scale
+  spec y = point.y - pivot.y * point.scale
+  mul_nonnegative(from.x * to.y - from.y * to.x, out)
+  product_grows(out, out, rungs * point.scale, rungs * point.scale)
+  prove from.x * y - from.y * x == (from.x * edge.y - from.y * edge.x) * out
+  prove x * to.y - y * to.x == (edge.x * to.y - edge.y * to.x) * out
+  prove x * x + y * y == block_size * block_size * out * out
+}
+
 proof fn furthest_at_a_corner(tip: Int, move: Int, at: Progress) {
   require is_valid(at)
   claim tip * at.along + move * at.done <= (tip.abs() + max(0, move)) * at.scale
