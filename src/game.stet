@@ -14,6 +14,9 @@ pub type Game {
   pub readonly seconds: Int = 0,
   pub readonly slips: Int = 0,
 }
+  // Whatever she does or undoes, the scene is sound in the game's own tower.
+  claim @scene.is_sound(@ruin.tower)
+  claim every scene in @earlier { scene.is_sound(@ruin.tower) }
 
 pub fn Game.new(take ruin: Frozen<Ruin>) -> Game { Game { scene: Scene.new(ruin.tower), ruin } }
 

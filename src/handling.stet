@@ -1,7 +1,7 @@
 // Setting the ladder down, picking it up, and how it falls.
 import ./footing { Bags, Footing, Rise, Rung, Slope }
 import ./geometry { Point, Spin, block_size, direction, half_turn, level, upright }
-import ./ladder { Ladder, Offset, half_length }
+import ./ladder { Ladder, Offset, half_length, is_clear_move }
 import ./tower { Floor, Spot, Tower }
 
 // How many blocks the ladder may travel between her hands and where it rests.
@@ -32,8 +32,31 @@ pub fn rung_point(ladder: Ladder, rung: Rung) -> Point {
   ladder.foot().plus(direction(ladder.tilt()).times(rung))
 }
 
+// Says that the ladder keeps its angle, moves three blocks at most, and is never in masonry.
+pub spec fn is_handed_over(tower: Tower, from: Ladder, to: Ladder) -> Bool {
+  opaque
+  (x, y) = (to.middle.x - from.middle.x, to.middle.y - from.middle.y)
+  to.heading == from.heading
+    and x * x + y * y <= (3 * block_size) * (3 * block_size)
+    and is_clear_move(tower, from, to)
+}
+
+// Says that the ladder goes from one pose to the other by way of these, and is never in masonry.
+pub spec fn is_clear_fall(tower: Tower, from: Ladder, poses: [Ladder], to: Ladder) -> Bool {
+  poses.size > 0
+    and poses[0] == from
+    and poses[poses.size - 1] == to
+    and every next in 1..poses.size { is_clear_move(tower, poses[next - 1], poses[next]) }
+}
+
 // Returns the ladder after a move, unless that's out of reach or through masonry.
 fn passed(tower: Tower, ladder: Ladder, move: Point) -> Ladder? {
+  claim if result is some(moved) {
+    is_handed_over(tower, ladder, moved)
+      and moved.middle.x == ladder.middle.x + move.x
+      and moved.middle.y == ladder.middle.y + move.y
+  }
+
   if move.squared_length() > (reach * block_size).pow(2) { return none }
   var moved = ladder
   moved.shift(tower, move) catch _ { return none }
@@ -44,6 +67,8 @@ fn distance_moved(from: Ladder, to: Ladder) -> Int { to.middle.minus(from.middle
 
 // Returns the ladder in her hands, held by the nearest rung that she can bring there.
 pub fn pick_up(tower: Tower, ladder: Ladder, spot: Spot) -> Ladder? {
+  claim if result is some(held) { is_handed_over(tower, ladder, held) }
+
   var options = List<Ladder>()
   for offset in -half_length..=half_length {
     move = hands_at(spot).minus(ladder.point_at(offset))
@@ -55,6 +80,8 @@ pub fn pick_up(tower: Tower, ladder: Ladder, spot: Spot) -> Ladder? {
 
 // Returns where a carried ladder would rest. It keeps its angle.
 pub fn set_down(tower: Tower, ladder: Ladder) -> Rest? {
+  claim if result is some(rest) { is_handed_over(tower, ladder, rest.ladder) }
+
   if ladder.tilt() == upright { return none }
   if ladder.tilt() != level { return nearest_lean(tower, ladder) }
   laid = try passed(tower, ladder, Point { x: 0, y: -2 * block_size })
@@ -70,14 +97,22 @@ pub fn is_bridge(tower: Tower, ladder: Ladder) -> Bool {
 }
 
 fn nearest_lean(tower: Tower, ladder: Ladder) -> Rest? {
+  claim if result is some(rest) { is_handed_over(tower, ladder, rest.ladder) }
+
   (foot, top) = (spot_of(ladder.foot()), spot_of(ladder.top()))
   toward = direction(ladder.tilt()).x.sign()
   var options = List<Rest>()
   for row in foot.row - reach..=top.row + reach {
+    invariant every rest in options { is_handed_over(tower, ladder, rest.ladder) }
+
     for column in min(foot.column, top.column) - reach..=max(foot.column, top.column) + reach + 1 {
+      invariant every rest in options { is_handed_over(tower, ladder, rest.ladder) }
+
       ledge = Spot { column, row }
       if tower.floor_under(ledge.step(-toward, 0)) is none and tower.can_stand_at(ledge) {
         for rise in 2..=9 {
+          invariant every rest in options { is_handed_over(tower, ladder, rest.ladder) }
+
           if lean_on(tower, ladder, ledge, rise) is some(rest) { options.push(rest) }
         }
       }
@@ -89,6 +124,8 @@ fn nearest_lean(tower: Tower, ladder: Ladder) -> Rest? {
 
 // Tries the ladder against the corner of `ledge`, with its foot on a floor `rise` blocks below.
 fn lean_on(tower: Tower, ladder: Ladder, ledge: Spot, rise: Rise) -> Rest? {
+  claim if result is some(rest) { is_handed_over(tower, ladder, rest.ladder) }
+
   step = direction(ladder.tilt())
   height = rise * block_size
   if height >= 2 * half_length * step.y { return none }
@@ -113,6 +150,8 @@ fn lean_on(tower: Tower, ladder: Ladder, ledge: Spot, rise: Rise) -> Rest? {
 // Returns each pose of a leaning ladder as its foot skids out and its top drops, ending where it
 // lies flat or jams.
 pub fn skid(tower: Tower, leaning: Ladder) -> List<Ladder> {
+  claim result.last() is some(fallen) and is_clear_fall(tower, leaning, result, fallen)
+
   (spin, outward) = if leaning.tilt() < upright {
     (Spin.clockwise, -1)
   } else {
@@ -123,6 +162,8 @@ pub fn skid(tower: Tower, leaning: Ladder) -> List<Ladder> {
   foot: Offset = leaning.foot_offset()
   var falling = leaning, poses: List<Ladder> = [leaning]
   while falling.tilt() != level {
+    invariant is_clear_fall(tower, leaning, poses, falling)
+
     falling.swing(tower, foot, spin) catch _ {
       if tower.floor_under(spot_of(falling.foot().plus(nudge))) is none { break }
       falling.shift(tower, nudge) catch _ { break }

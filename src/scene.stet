@@ -1,8 +1,8 @@
 // Where the steeplejack and her things are, and what each of her moves does.
 import ./footing { Bags, Rung, bag_count }
 import ./geometry { Point, Spin, block_size, direction, level }
-import ./handling { Lean, Rest, hands_at, spot_of }
-import ./ladder { Blocked, Ladder, Offset, half_length }
+import ./handling { Lean, Rest, hands_at, is_clear_fall, spot_of }
+import ./ladder { Blocked, Ladder, Offset, half_length, is_clear, is_clear_move }
 import ./tower { Spot, Tower }
 
 pub type Move =
@@ -58,8 +58,13 @@ pub type Scene {
 // She fell from `from`, and the ladder went through these poses.
 pub data Slip { from: Spot, poses: List<Ladder> }
 
+// Says that the scene is one that could be found in this tower. Every move keeps it so.
+pub spec fn Scene.is_sound(self, tower: Tower) -> Bool { is_clear(tower, @ladder) }
+
 // She starts at home, with the ladder level on her shoulder.
 pub fn Scene.new(tower: Tower) -> Scene {
+  claim result.is_sound(tower)
+
   ladder = Ladder.new(tower, hands_at(tower.home), level) catch _ { panic("home is too cramped") }
   Scene { stance: :carrying(tower.home), ladder }
 }
@@ -115,6 +120,16 @@ pub spec fn is_next_to(spot: Spot, other: Spot) -> Bool {
 // Makes the move, and returns the slip if there was one.
 pub fn Scene.act(edit self, tower: Tower, move: Move) -> Slip? {
   claim if fails { self == old self }
+
+  claim if (old self).is_sound(tower) { @is_sound(tower) }
+
+  // The ladder never passes through this tower's masonry, on its way to where it ends up.
+  claim if succeeds {
+    match result {
+      some(slip) => is_clear_fall(tower, old @ladder, slip.poses, @ladder)
+      none => @ladder == old @ladder or is_clear_move(tower, old @ladder, @ladder)
+    }
+  }
 
   // A move can't make a new ladder somewhere else, so it has to shift or swing the one there is.
   claim Ladder.new never called
