@@ -47,11 +47,17 @@ pub spec fn is_within_grip(forces: Forces, floor: Floor) -> Bool {
   100 * forces.friction <= floor.grip * forces.support
 }
 
+// Says that `answer` is whether the floor grips, with her on `rung`.
+pub spec fn is_gripped_if(footing: Footing, rung: Int, answer: Bool) -> Bool {
+  opaque
+  every forces: Forces {
+    if is_balanced(forces, footing, rung) { answer == is_within_grip(forces, footing.floor) }
+  }
+}
+
 // Returns whether the foot stays put with her on `rung`.
 pub fn Footing.holds(self, rung: Rung) -> Bool {
-  claim every forces: Forces {
-    if is_balanced(forces, self, rung) { result == is_within_grip(forces, @floor) }
-  }
+  claim is_gripped_if(self, rung, result)
 
   step = direction(@slope)
   moment = ladder_weight * 5 + climber_weight * rung
@@ -91,9 +97,16 @@ pub proof fn some_forces_balance(footing: Footing, rung: Rung) {
   prove is_balanced(forces, footing, rung)
 }
 
+// Says that of the rungs up to `top`, the floor grips with her on just those up to `number`.
+pub spec fn is_highest_rung(footing: Footing, top: Int, number: Int) -> Bool {
+  opaque
+  0 <= number <= top and every rung in 1..=top { is_gripped_if(footing, rung, rung <= number) }
+}
+
 // Returns the highest rung up to `top` that holds, or 0 if none does.
 pub fn Footing.highest_rung(self, top: Rung) -> Rung {
   claim result <= top
+  claim is_highest_rung(self, top, result)
 
   // Coming down, she meets the rungs above it first, so those all have to slip.
   claim every rung: Rung {
@@ -102,6 +115,10 @@ pub fn Footing.highest_rung(self, top: Rung) -> Rung {
 
   var highest: Rung = 0
   while highest < top and @holds(highest + 1) { highest += 1 }
+  prove every rung in 1..=top { is_gripped_if(self, rung, rung <= highest) } by {
+    prove @holds(rung) == (rung <= highest)
+  }
+
   highest
 }
 

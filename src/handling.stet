@@ -1,7 +1,7 @@
 // Setting the ladder down, picking it up, and how it falls.
 import ./footing { Bags, Footing, Rise, Rung, Slope }
 import ./geometry { Point, Spin, block_size, direction, half_turn, level, upright }
-import ./ladder { Ladder, Offset, half_length, is_clear_move }
+import ./ladder { Ladder, Offset, half_length, is_clear_move, place_of, upward }
 import ./tower { Floor, Spot, Tower }
 
 // How many blocks the ladder may travel between her hands and where it rests.
@@ -21,6 +21,61 @@ pub fn spot_of(point: Point) -> Spot {
 pub data Lean { foot: Spot, ledge: Spot, slope: Slope, rise: Rise, floor: Floor, top: Rung }
   where top >= 1
 
+// Says that each fact in the lean is true of this ladder, where it stands in this tower.
+pub spec fn Lean.describes(self, tower: Tower, ladder: Ladder) -> Bool {
+  opaque
+  @has_angle_of(ladder)
+    and @has_foot_of(tower, ladder)
+    and @has_ledge_of(tower, ladder)
+    and @has_top_of(ladder)
+    and every rung in 1..=@top { has_room_on(tower, ladder, rung) }
+}
+
+pub spec fn Lean.has_angle_of(self, ladder: Ladder) -> Bool {
+  direction(@slope).x == upward(ladder).x.abs() and direction(@slope).y == upward(ladder).y
+}
+
+// The lower end is on top of the block under `foot`. On a joint, it's the block that it would skid
+// onto.
+pub spec fn Lean.has_foot_of(self, tower: Tower, ladder: Ladder) -> Bool {
+  end = place_of(ladder, 0)
+  across = end.x - @foot.column * block_size
+  end.y == @foot.row * block_size
+    and (if upward(ladder).x > 0 { 0 < across <= block_size } else { 0 <= across < block_size })
+    and tower.block_at(@foot.column, @foot.row - 1) == @floor
+    and tower.bears_her(@foot)
+}
+
+// The ledge has a corner that faces the ladder, `rise` blocks above its foot. At that height the
+// ladder is at the corner, or short of it by less than one unit, which is 1/2210 of a block.
+pub spec fn Lean.has_ledge_of(self, tower: Tower, ladder: Ladder) -> Bool {
+  (end, step) = (place_of(ladder, 0), upward(ladder))
+  (run, beside) = if step.x > 0 {
+    (@ledge.column * block_size - end.x, @ledge.column - 1)
+  } else {
+    (end.x - (@ledge.column + 1) * block_size, @ledge.column + 1)
+  }
+
+  @ledge.row == @foot.row + @rise
+    and tower.bears_her(@ledge)
+    and tower.block_at(beside, @ledge.row - 1) is none
+    and 0 <= run * step.y - @rise * block_size * step.x.abs() < step.y
+}
+
+// `top` is the last rung below the ledge, and the ladder's upper end is above the ledge.
+pub spec fn Lean.has_top_of(self, ladder: Ladder) -> Bool {
+  ledge_y = @ledge.row * block_size
+  place_of(ladder, @top).y < ledge_y <= place_of(ladder, @top + 1).y
+    and ledge_y < place_of(ladder, 10).y
+}
+
+// Says that she isn't in stone when she stands on this rung.
+pub spec fn has_room_on(tower: Tower, ladder: Ladder, rung: Int) -> Bool {
+  opaque
+  place = place_of(ladder, rung)
+  tower.fits_her(place.x.floor_div(block_size), place.y.floor_div(block_size))
+}
+
 pub fn Lean.footing(self, bags: Bags) -> Footing {
   Footing { slope: @slope, rise: @rise, floor: @floor, bags }
 }
@@ -28,7 +83,14 @@ pub fn Lean.footing(self, bags: Bags) -> Footing {
 // Where the ladder comes to rest. It has no lean if it's lying flat.
 pub data Rest { ladder: Ladder, lean: Lean? }
 
+// Says that the ladder is within reach of where it was, and that any lean is the one it really has.
+pub spec fn Rest.is_sound(self, tower: Tower, from: Ladder) -> Bool {
+  is_handed_over(tower, from, @ladder) and if @lean is some(lean) { lean.describes(tower, @ladder) }
+}
+
 pub fn rung_point(ladder: Ladder, rung: Rung) -> Point {
+  claim result.x == place_of(ladder, rung).x and result.y == place_of(ladder, rung).y
+
   ladder.foot().plus(direction(ladder.tilt()).times(rung))
 }
 
@@ -80,7 +142,7 @@ pub fn pick_up(tower: Tower, ladder: Ladder, spot: Spot) -> Ladder? {
 
 // Returns where a carried ladder would rest. It keeps its angle.
 pub fn set_down(tower: Tower, ladder: Ladder) -> Rest? {
-  claim if result is some(rest) { is_handed_over(tower, ladder, rest.ladder) }
+  claim if result is some(rest) { rest.is_sound(tower, ladder) }
 
   if ladder.tilt() == upright { return none }
   if ladder.tilt() != level { return nearest_lean(tower, ladder) }
@@ -97,21 +159,22 @@ pub fn is_bridge(tower: Tower, ladder: Ladder) -> Bool {
 }
 
 fn nearest_lean(tower: Tower, ladder: Ladder) -> Rest? {
-  claim if result is some(rest) { is_handed_over(tower, ladder, rest.ladder) }
+  proved require ladder.heading % upright != 0
+  claim if result is some(rest) { rest.is_sound(tower, ladder) }
 
   (foot, top) = (spot_of(ladder.foot()), spot_of(ladder.top()))
   toward = direction(ladder.tilt()).x.sign()
   var options = List<Rest>()
   for row in foot.row - reach..=top.row + reach {
-    invariant every rest in options { is_handed_over(tower, ladder, rest.ladder) }
+    invariant every rest in options { rest.is_sound(tower, ladder) }
 
     for column in min(foot.column, top.column) - reach..=max(foot.column, top.column) + reach + 1 {
-      invariant every rest in options { is_handed_over(tower, ladder, rest.ladder) }
+      invariant every rest in options { rest.is_sound(tower, ladder) }
 
       ledge = Spot { column, row }
       if tower.floor_under(ledge.step(-toward, 0)) is none and tower.can_stand_at(ledge) {
         for rise in 2..=9 {
-          invariant every rest in options { is_handed_over(tower, ladder, rest.ladder) }
+          invariant every rest in options { rest.is_sound(tower, ladder) }
 
           if lean_on(tower, ladder, ledge, rise) is some(rest) { options.push(rest) }
         }
@@ -124,7 +187,10 @@ fn nearest_lean(tower: Tower, ladder: Ladder) -> Rest? {
 
 // Tries the ladder against the corner of `ledge`, with its foot on a floor `rise` blocks below.
 fn lean_on(tower: Tower, ladder: Ladder, ledge: Spot, rise: Rise) -> Rest? {
-  claim if result is some(rest) { is_handed_over(tower, ladder, rest.ladder) }
+  proved require ladder.heading % upright != 0
+  proved require tower.bears_her(ledge)
+  proved require tower.block_at(ledge.column - upward(ladder).x.sign(), ledge.row - 1) is none
+  claim if result is some(rest) { rest.is_sound(tower, ladder) }
 
   step = direction(ladder.tilt())
   height = rise * block_size
@@ -144,7 +210,17 @@ fn lean_on(tower: Tower, ladder: Ladder, ledge: Spot, rise: Rise) -> Rest? {
     and every rung in 1..=top { tower.has_room_at(spot_of(rung_point(leaning, rung))) }
   if not has_room { return none }
   slope = min(ladder.tilt(), half_turn - ladder.tilt())
-  Rest { ladder: leaning, lean: Lean { foot, ledge, slope, rise, floor, top } }
+  lean = Lean { foot, ledge, slope, rise, floor, top }
+
+  prove upward(leaning) == upward(ladder)
+  prove upward(leaning).x == step.x and upward(leaning).y == step.y
+  prove place_of(leaning, 0).x == foot_point.x and place_of(leaning, 0).y == foot_point.y
+  prove lean.has_angle_of(leaning)
+  prove lean.has_foot_of(tower, leaning)
+  prove lean.has_ledge_of(tower, leaning)
+  prove lean.has_top_of(leaning)
+  prove every rung in 1..=top { has_room_on(tower, leaning, rung) }
+  Rest { ladder: leaning, lean }
 }
 
 // Returns each pose of a leaning ladder as its foot skids out and its top drops, ending where it

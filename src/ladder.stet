@@ -27,6 +27,25 @@ pub spec fn point_between(from: Ladder, to: Ladder, at: Progress) -> Exact {
   }
 }
 
+// A point or a step that's of any size, for claims.
+pub spec data Place { x: Int, y: Int }
+
+// The step from each rung to the one above it. If the ladder is level, that's to the right.
+pub spec fn upward(ladder: Ladder) -> Place {
+  step = direction(ladder.heading)
+  is_tip_up = step.y > 0 or (step.y == 0 and step.x > 0)
+  if is_tip_up { Place { x: step.x, y: step.y } } else { Place { x: -step.x, y: -step.y } }
+}
+
+// Where a rung is, counting from the lower end, which is 0.
+pub spec fn place_of(ladder: Ladder, rung: Int) -> Place {
+  step = upward(ladder)
+  Place {
+    x: ladder.middle.x + step.x * (rung - half_length),
+    y: ladder.middle.y + step.y * (rung - half_length),
+  }
+}
+
 // Says that no point of the ladder is in masonry.
 pub spec fn is_clear(tower: Tower, ladder: Ladder) -> Bool {
   opaque
@@ -97,14 +116,27 @@ pub fn Ladder.point_at(self, offset: Offset) -> Point {
 
 // The ladder is the same either way up, so this is its heading from the lower end, or from the
 // left one if it's level.
-pub fn Ladder.tilt(self) -> Heading { @heading % half_turn }
+pub fn Ladder.tilt(self) -> Heading {
+  claim direction(result).x == upward(self).x and direction(result).y == upward(self).y
+
+  @heading % half_turn
+}
 
 pub fn Ladder.foot_offset(self) -> Offset {
   if @heading < half_turn { -half_length } else { half_length }
 }
 
-pub fn Ladder.foot(self) -> Point { @point_at(@foot_offset()) }
-pub fn Ladder.top(self) -> Point { @point_at(-@foot_offset()) }
+pub fn Ladder.foot(self) -> Point {
+  claim result.x == place_of(self, 0).x and result.y == place_of(self, 0).y
+
+  @point_at(@foot_offset())
+}
+
+pub fn Ladder.top(self) -> Point {
+  claim result.x == place_of(self, length).x and result.y == place_of(self, length).y
+
+  @point_at(-@foot_offset())
+}
 
 // The ladder is rigid.
 pub proof fn keeps_its_length(ladder: Ladder) {

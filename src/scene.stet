@@ -1,5 +1,5 @@
 // Where the steeplejack and her things are, and what each of her moves does.
-import ./footing { Bags, Rung, bag_count }
+import ./footing { Bags, Footing, Rung, bag_count }
 import ./geometry { Point, Spin, block_size, direction, level }
 import ./handling { Lean, Rest, hands_at, is_clear_fall, spot_of }
 import ./ladder { Blocked, Ladder, Offset, half_length, is_clear, is_clear_move }
@@ -59,7 +59,9 @@ pub type Scene {
 pub data Slip { from: Spot, poses: List<Ladder> }
 
 // Says that the scene is one that could be found in this tower. Every move keeps it so.
-pub spec fn Scene.is_sound(self, tower: Tower) -> Bool { is_clear(tower, @ladder) }
+pub spec fn Scene.is_sound(self, tower: Tower) -> Bool {
+  is_clear(tower, @ladder) and if @lean() is some(lean) { lean.describes(tower, @ladder) }
+}
 
 // She starts at home, with the ladder level on her shoulder.
 pub fn Scene.new(tower: Tower) -> Scene {
@@ -88,8 +90,17 @@ pub fn Scene.lean(self) -> Lean? {
 pub fn Scene.bags_in_hand(self) -> Bags { @bags.count(bag => bag is none) }
 pub fn Scene.bags_at(self, spot: Spot) -> Bags { @bags.count(bag => bag == spot) }
 
+// The lean's angle, height and floor, with the sandbags that lie in the same block as its foot.
+pub spec fn Scene.footing_of(self, lean: Lean) -> Footing {
+  bags = @bags.count(bag => bag is some(place) and place == lean.foot)
+  Footing { slope: lean.slope, rise: lean.rise, floor: lean.floor, bags }
+}
+
 // The number that's shown before a climb.
 pub fn Scene.highest_rung(self, lean: Lean) -> Rung {
+  claim footing.is_highest_rung(@footing_of(lean), lean.top, result)
+
+  prove lean.footing(@bags_at(lean.foot)) == @footing_of(lean)
   lean.footing(@bags_at(lean.foot)).highest_rung(lean.top)
 }
 
@@ -139,6 +150,11 @@ pub fn Scene.act(edit self, tower: Tower, move: Move) -> Slip? {
     succeeds
       and (result is not none) == (rung > (old self).highest_rung(lean))
       and (result is not none or (@stance is :climbing(now, same) and now == rung and same == lean))
+  }
+
+  // Setting it down gives just what was previewed, so the number is the same too.
+  claim if move is :set_down_or_pick_up and (old self).preview(tower) returns some(rest) {
+    succeeds and @ladder == rest.ladder and @lean() == rest.lean and @bags == old @bags
   }
 
   // Nothing else makes her slip, and the number can't change while she's on the ladder.
@@ -231,6 +247,8 @@ fn Scene.slide(edit self, tower: Tower, way: Point) {
 
 // Returns where the ladder would rest if she set it down now.
 pub fn Scene.preview(self, tower: Tower) -> Rest? {
+  claim if result is some(rest) { @stance is :carrying(_) and rest.is_sound(tower, @ladder) }
+
   if @stance is :carrying(_) { handling.set_down(tower, @ladder) } else { none }
 }
 

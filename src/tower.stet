@@ -44,7 +44,29 @@ pub fn Tower.set(edit self, spot: Spot, block: Floor?) {
 
 // The ladder can reach past the grid. There's bedrock below it and sky above, and the outermost
 // columns run on to each side.
+pub spec fn Tower.block_at(self, column: Int, row: Int) -> Floor? {
+  opaque
+  if row < 0 { return :stone }
+  if row >= @height { return none }
+  @blocks.get(row * @width + max(0, min(column, @width - 1))) else none
+}
+
+// Says that with her feet in this block, she's inside the world and no part of her is in stone.
+pub spec fn Tower.fits_her(self, column: Int, row: Int) -> Bool {
+  0 <= column < @width
+    and @block_at(column, row) is none
+    and @block_at(column, row + 1) is none
+    and @block_at(column, row + 2) is none
+}
+
+// Says that she fits here, and has masonry under her feet.
+pub spec fn Tower.bears_her(self, spot: Spot) -> Bool {
+  @fits_her(spot.column, spot.row) and @block_at(spot.column, spot.row - 1) is not none
+}
+
 pub fn Tower.block(self, spot: Spot) -> Floor? {
+  claim result == @block_at(spot.column, spot.row)
+
   if spot.row < 0 { return :stone }
   if spot.row >= @height { return none }
   @blocks[spot.row * @width + spot.column.clamp(0, @width - 1)]
@@ -56,9 +78,13 @@ pub fn Tower.floor_under(self, spot: Spot) -> Floor? { @block(spot.step(0, -1)) 
 
 // Returns whether her body fits with her feet in `spot`.
 pub fn Tower.has_room_at(self, spot: Spot) -> Bool {
+  claim result == @fits_her(spot.column, spot.row)
+
   0 <= spot.column < @width and every up in 0..body_height { not @is_solid(spot.step(0, up)) }
 }
 
 pub fn Tower.can_stand_at(self, spot: Spot) -> Bool {
+  claim result == @bears_her(spot)
+
   @floor_under(spot) is not none and @has_room_at(spot)
 }
