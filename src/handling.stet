@@ -12,6 +12,18 @@ pub fn hands_at(spot: Spot) -> Point {
   Point { x: spot.column * block_size + block_size / 2, y: (spot.row + 2) * block_size }
 }
 
+// Says that a rung or an end of the ladder is in her hands, when she stands at `spot`.
+pub spec fn is_held_at(ladder: Ladder, spot: Spot) -> Bool {
+  opaque
+  any offset: Offset { is_held_by(ladder, offset, spot) }
+}
+
+pub spec fn is_held_by(ladder: Ladder, offset: Int, spot: Spot) -> Bool {
+  step = direction(ladder.heading)
+  ladder.middle.x + step.x * offset == spot.column * block_size + block_size / 2
+    and ladder.middle.y + step.y * offset == (spot.row + 2) * block_size
+}
+
 pub fn spot_of(point: Point) -> Spot {
   Spot { column: point.x.floor_div(block_size), row: point.y.floor_div(block_size) }
 }
@@ -83,9 +95,10 @@ pub fn Lean.footing(self, bags: Bags) -> Footing {
 // Where the ladder comes to rest. It has no lean if it's lying flat.
 pub data Rest { ladder: Ladder, lean: Lean? }
 
-// Says that the ladder is within reach of where it was, and that any lean is the one it really has.
+// Says that the ladder is within reach of where it was, and really leans so or lies flat.
 pub spec fn Rest.is_sound(self, tower: Tower, from: Ladder) -> Bool {
-  is_handed_over(tower, from, @ladder) and if @lean is some(lean) { lean.describes(tower, @ladder) }
+  is_handed_over(tower, from, @ladder)
+    and if @lean is some(lean) { lean.describes(tower, @ladder) } else { lies_flat(tower, @ladder) }
 }
 
 pub fn rung_point(ladder: Ladder, rung: Rung) -> Point {
@@ -129,12 +142,21 @@ fn distance_moved(from: Ladder, to: Ladder) -> Int { to.middle.minus(from.middle
 
 // Returns the ladder in her hands, held by the nearest rung that she can bring there.
 pub fn pick_up(tower: Tower, ladder: Ladder, spot: Spot) -> Ladder? {
-  claim if result is some(held) { is_handed_over(tower, ladder, held) }
+  claim if result is some(held) {
+    is_handed_over(tower, ladder, held) and is_held_at(held, spot)
+  }
 
   var options = List<Ladder>()
   for offset in -half_length..=half_length {
+    invariant every held in options {
+      is_handed_over(tower, ladder, held) and is_held_at(held, spot)
+    }
+
     move = hands_at(spot).minus(ladder.point_at(offset))
-    if passed(tower, ladder, move) is some(held) { options.push(held) }
+    if passed(tower, ladder, move) is some(held) {
+      prove is_held_by(held, offset, spot)
+      options.push(held)
+    }
   }
 
   options.min_by(held => distance_moved(ladder, held))
@@ -150,8 +172,30 @@ pub fn set_down(tower: Tower, ladder: Ladder) -> Rest? {
   if is_bridge(tower, laid) { Rest { ladder: laid, lean: none } } else { none }
 }
 
+// Says that both ends of the ladder rest on the tops of blocks, at the same height.
+pub spec fn lies_flat(tower: Tower, ladder: Ladder) -> Bool {
+  (left, right) = (place_of(ladder, 0), place_of(ladder, 10))
+  row = left.y.floor_div(block_size)
+  left.y == row * block_size
+    and right.y == left.y
+    and tower.block_at(left.x.floor_div(block_size), row - 1) is not none
+    and tower.block_at(right.x.floor_div(block_size), row - 1) is not none
+}
+
+// Says that the ladder lies flat, all the way across the bottom of this block.
+pub spec fn bridges(tower: Tower, ladder: Ladder, spot: Spot) -> Bool {
+  opaque
+  (left, right) = (place_of(ladder, 0), place_of(ladder, 10))
+  lies_flat(tower, ladder)
+    and left.y == spot.row * block_size
+    and left.x <= spot.column * block_size
+    and (spot.column + 1) * block_size <= right.x
+}
+
 // Returns whether the ladder is lying flat with a floor under each end.
 pub fn is_bridge(tower: Tower, ladder: Ladder) -> Bool {
+  claim result == lies_flat(tower, ladder)
+
   ladder.tilt() == level
     and ladder.middle.y % block_size == 0
     and tower.floor_under(spot_of(ladder.foot())) is not none

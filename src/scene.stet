@@ -1,7 +1,9 @@
 // Where the steeplejack and her things are, and what each of her moves does.
 import ./footing { Bags, Footing, Rung, bag_count }
 import ./geometry { Point, Spin, block_size, direction, level }
-import ./handling { Lean, Rest, hands_at, is_clear_fall, spot_of }
+import ./handling {
+  Lean, Rest, bridges, hands_at, has_room_on, is_clear_fall, is_held_at, is_held_by, spot_of,
+}
 import ./ladder { Blocked, Ladder, Offset, half_length, is_clear, is_clear_move }
 import ./tower { Spot, Tower }
 
@@ -60,14 +62,32 @@ pub data Slip { from: Spot, poses: List<Ladder> }
 
 // Says that the scene is one that could be found in this tower. Every move keeps it so.
 pub spec fn Scene.is_sound(self, tower: Tower) -> Bool {
-  is_clear(tower, @ladder) and if @lean() is some(lean) { lean.describes(tower, @ladder) }
+  is_clear(tower, @ladder)
+    and is_supported(tower, @stance, @ladder)
+    and if @lean() is some(lean) { lean.describes(tower, @ladder) }
+}
+
+// Says that she isn't in stone or on thin air, and that a ladder she carries is in her hands.
+pub spec fn is_supported(tower: Tower, stance: Stance, ladder: Ladder) -> Bool {
+  match stance {
+    :carrying(spot) => tower.bears_her(spot) and is_held_at(ladder, spot)
+    :empty_handed(spot, some(_)) => tower.bears_her(spot)
+    :empty_handed(spot, none) => can_walk_to(tower, ladder, spot)
+    :climbing(rung, lean) => 1 <= rung <= lean.top and has_room_on(tower, ladder, rung)
+  }
+}
+
+pub spec fn can_walk_to(tower: Tower, ladder: Ladder, spot: Spot) -> Bool {
+  tower.bears_her(spot) or (tower.fits_her(spot.column, spot.row) and bridges(tower, ladder, spot))
 }
 
 // She starts at home, with the ladder level on her shoulder.
 pub fn Scene.new(tower: Tower) -> Scene {
+  require tower.can_stand_at(tower.home)
   claim result.is_sound(tower)
 
   ladder = Ladder.new(tower, hands_at(tower.home), level) catch _ { panic("home is too cramped") }
+  prove is_held_by(ladder, 0, tower.home)
   Scene { stance: :carrying(tower.home), ladder }
 }
 
@@ -187,6 +207,11 @@ pub fn Scene.act(edit self, tower: Tower, move: Move) -> Slip? {
 }
 
 fn Scene.is_on_bridge(self, tower: Tower, spot: Spot) -> Bool {
+  claim if result {
+    @stance is :empty_handed(_, none)
+      and (tower.block_at(spot.column, spot.row - 1) is not none or bridges(tower, @ladder, spot))
+  }
+
   (left, right) = (spot_of(@ladder.foot()), spot_of(@ladder.top()))
   @stance is :empty_handed(_, none)
     and handling.is_bridge(tower, @ladder)
@@ -196,6 +221,15 @@ fn Scene.is_on_bridge(self, tower: Tower, spot: Spot) -> Bool {
 
 // She can step up or down by one block, so any walk can be walked back.
 fn Scene.next_spot(self, tower: Tower, from: Spot, toward: Int) -> Spot {
+  claim if succeeds {
+    result.column == from.column + toward and -1 <= result.row - from.row <= 1
+  }
+
+  claim if succeeds {
+    tower.bears_her(result)
+      or (@stance is :empty_handed(_, none) and can_walk_to(tower, @ladder, result))
+  }
+
   ahead = from.step(toward, 0)
   if not tower.has_room_at(ahead) {
     above = ahead.step(0, 1)
@@ -209,10 +243,16 @@ fn Scene.next_spot(self, tower: Tower, from: Spot, toward: Int) -> Spot {
 }
 
 fn Scene.walk(edit self, tower: Tower, toward: Int) {
+  claim if (old self).is_sound(tower) { @is_sound(tower) }
+
   match @stance {
     :carrying(from) => {
       to = @next_spot(tower, from, toward)
       @ladder.shift(tower, hands_at(to).minus(hands_at(from)))
+      prove every offset: Offset {
+        if is_held_by(old @ladder, offset, from) { is_held_by(@ladder, offset, to) }
+      }
+
       @stance = :carrying(to)
     }
     :empty_handed(from, lean) => @stance = :empty_handed(@next_spot(tower, from, toward), lean)
@@ -222,18 +262,36 @@ fn Scene.walk(edit self, tower: Tower, toward: Int) {
 
 // Returns the rung that she's holding.
 fn Scene.grip(self) -> Offset {
+  claim succeeds == (@stance is :carrying(_))
+  claim if succeeds and @stance is :carrying(spot) and is_held_at(@ladder, spot) {
+    is_held_by(@ladder, result, spot)
+  }
+
   :carrying(spot) = @stance else fail Refusal.not_carrying
   along = hands_at(spot).minus(@ladder.middle).dot(direction(@ladder.heading))
+  prove every offset: Offset {
+    if is_held_by(@ladder, offset, spot) { along == offset * block_size * block_size }
+  } by {
+    cases offset
+  }
+
   along / (block_size * block_size)
 }
 
 fn Scene.swing(edit self, tower: Tower, spin: Spin) {
+  claim if (old self).is_sound(tower) { @is_sound(tower) }
+
   grip = @grip()
   @ladder.swing(tower, grip, spin)
+  prove if @stance is :carrying(spot) and is_held_at(old @ladder, spot) {
+    is_held_by(@ladder, grip, spot)
+  }
 }
 
 // Feeds the ladder one rung through her hands, whichever way takes it more toward `way`.
 fn Scene.slide(edit self, tower: Tower, way: Point) {
+  claim if (old self).is_sound(tower) { @is_sound(tower) }
+
   grip = @grip()
   step = direction(@ladder.heading)
   rungs = step.dot(way).sign()
@@ -243,6 +301,9 @@ fn Scene.slide(edit self, tower: Tower, way: Point) {
 
   if (grip - rungs).abs() > half_length { fail Refusal.at_the_end }
   @ladder.shift(tower, step.times(rungs))
+  prove if @stance is :carrying(spot) and is_held_at(old @ladder, spot) {
+    is_held_by(@ladder, grip - rungs, spot)
+  }
 }
 
 // Returns where the ladder would rest if she set it down now.
@@ -253,12 +314,16 @@ pub fn Scene.preview(self, tower: Tower) -> Rest? {
 }
 
 fn Scene.set_down(edit self, tower: Tower) {
+  claim if (old self).is_sound(tower) { @is_sound(tower) }
+
   rest = @preview(tower)
     else fail if @ladder.tilt() == level { Refusal.unsupported } else { Refusal.no_ledge }
   self = Scene { ..self, stance: :empty_handed(@spot(), rest.lean), ladder: rest.ladder }
 }
 
 fn Scene.pick_up(edit self, tower: Tower) {
+  claim if (old self).is_sound(tower) { @is_sound(tower) }
+
   :empty_handed(spot, _) = @stance else fail Refusal.on_the_ladder
   if not tower.can_stand_at(spot) { fail Refusal.on_the_bridge }
   ladder = handling.pick_up(tower, @ladder, spot) else fail Refusal.out_of_reach
@@ -266,6 +331,8 @@ fn Scene.pick_up(edit self, tower: Tower) {
 }
 
 fn Scene.climb(edit self, tower: Tower, is_up: Bool) -> Slip? {
+  claim if (old self).is_sound(tower) { @is_sound(tower) }
+
   match @stance {
     :empty_handed(spot, some(lean)) if is_up => {
       if not is_beside(spot, lean.foot) { fail Refusal.not_at_foot }
@@ -288,6 +355,7 @@ fn Scene.climb(edit self, tower: Tower, is_up: Bool) -> Slip? {
 // The forces decide whether she slips, and not the number that was shown.
 fn Scene.step_on(edit self, tower: Tower, lean: Lean, rung: Rung) -> Slip? {
   require 1 <= rung <= lean.top
+  claim if (old self).is_sound(tower) and (old self).lean() == lean { @is_sound(tower) }
 
   if lean.footing(@bags_at(lean.foot)).holds(rung) {
     @stance = :climbing(rung, lean)
@@ -296,7 +364,12 @@ fn Scene.step_on(edit self, tower: Tower, lean: Lean, rung: Rung) -> Slip? {
 
   from = spot_of(handling.rung_point(@ladder, rung))
   var landing = from
-  while tower.floor_under(landing) is none { landing = landing.step(0, -1) }
+  while tower.floor_under(landing) is none {
+    invariant if has_room_on(tower, @ladder, rung) { tower.fits_her(landing.column, landing.row) }
+
+    landing = landing.step(0, -1)
+  }
+
   poses = handling.skid(tower, @ladder)
   @ladder = poses[poses.size - 1]
   @stance = :empty_handed(landing, none)
