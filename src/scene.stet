@@ -64,6 +64,9 @@ pub data Slip { from: Spot, poses: List<Ladder> }
 pub spec fn Scene.is_sound(self, tower: Tower) -> Bool {
   is_clear(tower, @ladder)
     and is_supported(tower, @stance, @ladder)
+    and (every bag in @bags {
+      if bag is some(place) { tower.bears_her(place) }
+    })
     and if @lean() is some(lean) { lean.describes(tower, @ladder) }
 }
 
@@ -85,6 +88,7 @@ pub spec fn can_walk_to(tower: Tower, ladder: Ladder, spot: Spot) -> Bool {
 pub fn Scene.new(tower: Tower) -> Scene {
   require tower.can_stand_at(tower.home)
   claim result.is_sound(tower)
+  claim result.bags.size == 3 and every bag in result.bags { bag is none }
 
   ladder = Ladder.new(tower, hands_at(tower.home), level) catch _ { panic("home is too cramped") }
   prove is_held_by(ladder, 0, tower.home)
@@ -148,6 +152,26 @@ pub spec fn is_next_to(spot: Spot, other: Spot) -> Bool {
   spot.row == other.row and -1 <= spot.column - other.column <= 1
 }
 
+// Says that one sandbag went from one place to the other, and the rest stayed. None is her hands.
+pub spec fn is_one_bag_moved(before: Scene, after: Scene, from: Spot?, to: Spot?) -> Bool {
+  any moved in 0..bag_count {
+    before.bags[moved] == from
+      and after.bags[moved] == to
+      and every other in 0..bag_count { other == moved or after.bags[other] == before.bags[other] }
+  }
+}
+
+// Returns where a sandbag would land if she dropped one, or none if she can't drop one from here.
+pub spec fn drop_target(stance: Stance) -> Spot? {
+  :empty_handed(spot, some(lean)) = stance else return none
+  if is_next_to(spot, lean.foot) or is_next_to(spot, lean.ledge) { lean.foot } else { none }
+}
+
+// Says that she's off the ladder, and in this block or the next.
+pub spec fn can_reach(stance: Stance, place: Spot) -> Bool {
+  stance is :carrying(spot) | :empty_handed(spot, _) and is_next_to(spot, place)
+}
+
 // Makes the move, and returns the slip if there was one.
 pub fn Scene.act(edit self, tower: Tower, move: Move) -> Slip? {
   claim if fails { self == old self }
@@ -180,6 +204,27 @@ pub fn Scene.act(edit self, tower: Tower, move: Move) -> Slip? {
   // Nothing else makes her slip, and the number can't change while she's on the ladder.
   claim if succeeds and result is not none { rung_tried(old @stance, move) is not none }
   claim if @stance is :climbing(_, _) { @bags == old @bags and @ladder == old @ladder }
+
+  // A sandbag moves only when she drops it or gathers it, and she can do that just when it's in
+  // reach.
+  claim if move is not :drop_bag | :gather_bag { @bags == old @bags }
+  claim if move is :drop_bag {
+    succeeds == (drop_target(old @stance) is not none and (old @bags).has(none))
+      and if succeeds {
+        is_one_bag_moved(old self, self, none, drop_target(old @stance))
+      }
+  }
+
+  claim if move is :gather_bag {
+    succeeds == (any bag in old @bags { bag is some(place) and can_reach(old @stance, place) })
+      and if succeeds {
+        any bag in old @bags {
+          bag is some(place)
+            and can_reach(old @stance, place)
+            and is_one_bag_moved(old self, self, bag, none)
+        }
+      }
+  }
 
   // The weathervane counts only once she has stood beside it, and then for good.
   claim if old @has_reached_vane { @has_reached_vane }

@@ -114,6 +114,26 @@ test "a sandbag gets her to the ledge, and counts only while it's on the foot" {
   expect after(mossy_yard, lean_it + "b^^^^^^^g") fails Refusal.no_bag_here
 }
 
+test "she drops a sandbag only from beside the foot or the ledge" {
+  for steps in ["", "<", ">"] {
+    expect after(mossy_yard, lean_it + steps + "b").bags == [at(10, 1), none, none]
+  }
+
+  expect after(mossy_yard, lean_it + "b^^^^^^^>b").bags == [at(10, 1), at(10, 1), none]
+  expect after(mossy_yard, lean_it + "<<b") fails Refusal.not_at_foot
+  expect after(mossy_yard, lean_it + "b^^^^^^^>>b") fails Refusal.not_at_foot
+}
+
+test "she gathers one sandbag at a time, and only from beside it" {
+  expect after(mossy_yard, lean_it + "bb<g").bags_in_hand() == 2
+  expect after(mossy_yard, lean_it + "bb<<g") fails Refusal.no_bag_here
+}
+
+test "a slip leaves each sandbag where it was" {
+  fallen = after(mossy_yard.replace("m", "i"), lean_it + "b^^^^^")
+  expect fallen.lean() is none and fallen.bags == [at(10, 1), none, none]
+}
+
 test "she can't touch the sandbags or the ladder from a rung" {
   keys = each("b", "g", " ", "<")
   expect after(mossy_yard, lean_it + "b^" + keys) fails Refusal.on_the_ladder
