@@ -32,6 +32,18 @@ pub fn Game.play(edit self, move: Move) -> Slip? {
     @seconds == old @seconds + if result is not none { 60 } else { 1 }
   }
 
+  // The scene changes by this move alone, so all that `act` claims holds of a game.
+  claim Scene.act.calls.size == 1
+  claim before Scene.act(start, tower, made) {
+    start == old @scene and identical(tower, (old @ruin).tower) and made == move
+  }
+
+  claim if succeeds {
+    any Scene.act(end, _, _) returned slip { end == @scene and slip == result }
+  }
+
+  claim identical(@ruin, old @ruin)
+
   before = @scene
   slip = @scene.act(@ruin.tower, move)
   @earlier.push(before)
@@ -44,7 +56,7 @@ pub fn Game.play(edit self, move: Move) -> Slip? {
 pub fn Game.undo(edit self) -> Bool {
   claim result == ((old @earlier).size > 0)
   claim if result { old @earlier == @earlier + [@scene] } else { @scene == old @scene }
-  claim @seconds == old @seconds
+  claim @seconds == old @seconds and identical(@ruin, old @ruin)
 
   @scene = @earlier.pop() else return false
   true

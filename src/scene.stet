@@ -4,7 +4,7 @@ import ./geometry { Point, Spin, block_size, direction, level }
 import ./handling {
   Lean, Rest, bridges, hands_at, has_room_on, is_clear_fall, is_held_at, is_held_by, spot_of,
 }
-import ./ladder { Blocked, Ladder, Offset, half_length, is_clear, is_clear_move }
+import ./ladder { Blocked, Ladder, Offset, half_length, is_clear, is_clear_move, place_of }
 import ./tower { Spot, Tower }
 
 pub type Move =
@@ -172,6 +172,39 @@ pub spec fn can_reach(stance: Stance, place: Spot) -> Bool {
   stance is :carrying(spot) | :empty_handed(spot, _) and is_next_to(spot, place)
 }
 
+// Says that a move with no slip took her as far as it should, and no further.
+pub spec fn is_one_step(before: Stance, move: Move, after: Stance) -> Bool {
+  match (before, after) {
+    (_, :climbing(rung, _)) => rung_tried(before, move) == rung
+    (:climbing(rung, lean), :empty_handed(to, same)) => same == lean
+      and ((move is :climb_up and rung == lean.top and to == lean.ledge)
+        or (move is :climb_down and rung == 1 and to == lean.foot))
+    (:climbing(_, _), :carrying(_)) => false
+    (:carrying(from), :carrying(to)) => is_walked(from, move, to)
+    (:empty_handed(from, lean), :empty_handed(to, same)) =>
+      same == lean and is_walked(from, move, to)
+    (:carrying(from), :empty_handed(to, _)) | (:empty_handed(from, _), :carrying(to)) =>
+      move is :set_down_or_pick_up and to == from
+  }
+}
+
+pub spec fn is_walked(from: Spot, move: Move, to: Spot) -> Bool {
+  match move {
+    :walk_left => to.column == from.column - 1 and -1 <= to.row - from.row <= 1
+    :walk_right => to.column == from.column + 1 and -1 <= to.row - from.row <= 1
+    else => to == from
+  }
+}
+
+// Says that she fell straight down from this rung, through nothing but air.
+pub spec fn is_straight_fall(tower: Tower, ladder: Ladder, rung: Int, landing: Spot) -> Bool {
+  place = place_of(ladder, rung)
+  from_row = place.y.floor_div(block_size)
+  landing.column == place.x.floor_div(block_size)
+    and landing.row <= from_row
+    and every row in landing.row..from_row { tower.block_at(landing.column, row) is none }
+}
+
 // Makes the move, and returns the slip if there was one.
 pub fn Scene.act(edit self, tower: Tower, move: Move) -> Slip? {
   claim if fails { self == old self }
@@ -183,6 +216,23 @@ pub fn Scene.act(edit self, tower: Tower, move: Move) -> Slip? {
     match result {
       some(slip) => is_clear_fall(tower, old @ladder, slip.poses, @ladder)
       none => @ladder == old @ladder or is_clear_move(tower, old @ladder, @ladder)
+    }
+  }
+
+  // She gets about only a step or a rung at a time, or by falling.
+  claim if succeeds and result is none { is_one_step(old @stance, move, @stance) }
+  claim if succeeds and result is not none {
+    rung_tried(old @stance, move) is some(rung)
+      and @stance is :empty_handed(landing, none)
+      and is_straight_fall(tower, old @ladder, rung, landing)
+  }
+
+  // The ladder stays where she left it, unless it slips or she's near enough to pick it up.
+  claim if succeeds and result is none {
+    if move is :set_down_or_pick_up {
+      handling.is_handed_over(tower, old @ladder, @ladder)
+    } else {
+      old @stance is :carrying(_) or @ladder == old @ladder
     }
   }
 
@@ -411,6 +461,8 @@ fn Scene.step_on(edit self, tower: Tower, lean: Lean, rung: Rung) -> Slip? {
   var landing = from
   while tower.floor_under(landing) is none {
     invariant if has_room_on(tower, @ladder, rung) { tower.fits_her(landing.column, landing.row) }
+
+    invariant is_straight_fall(tower, @ladder, rung, landing)
 
     landing = landing.step(0, -1)
   }
