@@ -1,6 +1,8 @@
 // One attempt at a tower: the scene, the clock and undo.
+import ./handling { is_held_at }
 import ./ruin { Ruin }
-import ./scene { Move, Scene, Slip }
+import ./scene { Move, Scene, Slip, can_reach }
+import ./tower { Spot }
 
 // The clock runs only when she moves, so thinking is free.
 pub const seconds_per_move = 1
@@ -17,10 +19,36 @@ pub type Game {
   // Whatever she does or undoes, the scene is sound in the game's own tower.
   claim @scene.is_sound(@ruin.tower)
   claim every scene in @earlier { scene.is_sound(@ruin.tower) }
+  claim is_vane_earned(@earlier + [@scene], @ruin.tower.vane)
+
+// Says that no scene counts the weathervane, unless she's beside it there or in an earlier one.
+spec fn is_vane_earned(scenes: [Scene], vane: Spot) -> Bool {
+  every now in 0..scenes.size {
+    if scenes[now].has_reached_vane {
+      any then in 0..=now { can_reach(scenes[then].stance, vane) }
+    }
+  }
+}
 
 pub fn Game.new(take ruin: Frozen<Ruin>) -> Game { Game { scene: Scene.new(ruin.tower), ruin } }
 
-pub fn Game.is_finished(self) -> Bool { @scene.is_finished(@ruin.tower) }
+pub fn Game.is_finished(self) -> Bool {
+  spec tower = @ruin.tower
+
+  // She's at home with the ladder in her hands, and has stood beside the weathervane in a scene
+  // that hasn't been undone.
+  claim if result {
+    @scene.stance is :carrying(spot) and spot == tower.home and is_held_at(@scene.ladder, spot)
+  }
+
+  claim if result {
+    any scene in @earlier + [@scene] { can_reach(scene.stance, tower.vane) }
+  }
+
+  claim if @scene.has_reached_vane and @scene.stance == :carrying(tower.home) { result }
+
+  @scene.is_finished(@ruin.tower)
+}
 
 // The time that the generator's own route takes.
 pub fn Game.par_seconds(self) -> Int { @ruin.route.size * seconds_per_move }

@@ -37,6 +37,17 @@ test "the route finishes in par, and all of it can be undone" {
   expect game.scene == start and not game.undo()
 }
 
+test "undoing her visit to the weathervane takes it back" {
+  var game = new_game(1)
+  for move in copy game.ruin.route {
+    if not game.scene.has_reached_vane { _ = game.play(move) }
+  }
+
+  expect game.scene.has_reached_vane and not game.is_finished()
+  expect game.undo() and not game.scene.has_reached_vane
+  while game.undo() { expect not game.is_finished() }
+}
+
 // Returns a point of the ladder in blocks, `rungs` up from its foot.
 fn along(ladder: Ladder, rungs: F64) -> (F64, F64) {
   (foot, top) = (ladder.foot(), ladder.top())

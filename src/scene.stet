@@ -88,6 +88,7 @@ pub spec fn can_walk_to(tower: Tower, ladder: Ladder, spot: Spot) -> Bool {
 pub fn Scene.new(tower: Tower) -> Scene {
   require tower.can_stand_at(tower.home)
   claim result.is_sound(tower)
+  claim result.stance is :carrying(spot) and spot == tower.home and not result.has_reached_vane
   claim result.bags.size == 3 and every bag in result.bags { bag is none }
 
   ladder = Ladder.new(tower, hands_at(tower.home), level) catch _ { panic("home is too cramped") }
@@ -129,6 +130,8 @@ pub fn Scene.highest_rung(self, lean: Lean) -> Rung {
 }
 
 pub fn Scene.is_finished(self, tower: Tower) -> Bool {
+  claim result == (@has_reached_vane and @stance is :carrying(spot) and spot == tower.home)
+
   @has_reached_vane and @stance == :carrying(tower.home)
 }
 
@@ -278,9 +281,8 @@ pub fn Scene.act(edit self, tower: Tower, move: Move) -> Slip? {
 
   // The weathervane counts only once she has stood beside it, and then for good.
   claim if old @has_reached_vane { @has_reached_vane }
-  claim if @has_reached_vane and not old @has_reached_vane {
-    @stance is :carrying(spot) | :empty_handed(spot, _) and is_next_to(spot, tower.vane)
-  }
+  claim if @has_reached_vane and not old @has_reached_vane { can_reach(@stance, tower.vane) }
+  claim if succeeds and result is none and can_reach(@stance, tower.vane) { @has_reached_vane }
 
   match move {
     :walk_left => @walk(tower, -1)
