@@ -71,6 +71,7 @@ pub fn Game.play(edit self, move: Move) -> Slip? {
   }
 
   claim identical(@ruin, old @ruin)
+  claim if succeeds and result is not none { @scene.stance is :empty_handed(_, none) }
 
   before = @scene
   slip = @scene.act(@ruin.tower, move)

@@ -62,6 +62,15 @@ fn draw_ladder(edit canvas: Canvas, ladder: Ladder, limits: (Rung, Rung)?) {
 }
 
 fn color_at(along: F64, limits: (Rung, Rung)?) -> Color {
+  // A rung below the ledge is green if it holds, and red if it doesn't.
+  claim if limits is some((highest, top)) {
+    every rung in 1..=top {
+      if along == F64(rung) {
+        result == if rung <= highest { safe_color } else { danger_color }
+      }
+    }
+  }
+
   (highest, top) = limits else return wood_color
   if highest == top or along < F64(highest) + 0.5 { safe_color } else { danger_color }
 }
@@ -80,6 +89,8 @@ fn limits_of(scene: Scene, lean: Lean?) -> (Rung, Rung)? {
 
 // Points at the block that the foot is on, and writes the number beside its rung.
 fn mark_lean(edit canvas: Canvas, scene: Scene, ladder: Ladder, lean: Lean) {
+  claim before Canvas.write(text: text) { text == "{scene.highest_rung(lean)}" }
+
   highest = scene.highest_rung(lean)
   color = if highest == lean.top { safe_color } else { danger_color }
   (_, background) = scenery.colors_of(lean.floor)

@@ -34,8 +34,22 @@ pub fn heading(game: Game) -> List<Run> {
   ]
 }
 
+// Says that the line begins with the number for this lean.
+spec fn announces(line: [Run], verb: [u8], scene: Scene, lean: Lean) -> Bool {
+  line.first() is some(run)
+    and run.text
+      == verb
+        + " to rung "
+        + signed_decimal(scene.highest_rung(lean))
+        + " of "
+        + signed_decimal(lean.top)
+        + " "
+}
+
 // The number comes first, so that it's on even the narrowest screen.
 fn forecast(scene: Scene, lean: Lean, verb: Str) -> List<Run> {
+  claim announces(result, verb, scene, lean)
+
   highest = scene.highest_rung(lean)
   bags = scene.bags_at(lean.foot).with_noun("sandbag", "sandbags")
   [
@@ -51,6 +65,14 @@ fn forecast(scene: Scene, lean: Lean, verb: Str) -> List<Run> {
 
 // Says how the ladder is, and above all how high it will hold.
 pub fn ladder_line(state: App) -> List<Run> {
+  spec now = state.game.scene
+
+  // The number is there whenever the ladder is leaning, or would lean if she set it down.
+  claim if now.lean() is some(lean) { announces(result, "Holds", now, lean) }
+  claim if now.preview(state.game.ruin.tower) returns some(rest) and rest.lean is some(lean) {
+    announces(result, "Would hold", now, lean)
+  }
+
   (game, scene) = (state.game, state.game.scene)
   if state.outcome is :slipped(_, _) { return [plain("Its foot skids out from under her.")] }
   if scene.lean() is some(lean) { return forecast(scene, lean, "Holds") }
