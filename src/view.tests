@@ -58,6 +58,24 @@ test "she climbs as many rungs as the screen says, slips on the next, and can un
   expect player.press("u").lines()[1..22] == on_highest.lines()[1..22]
 }
 
+test "the gauge, the advice and the count of sandbags keep up with the number" {
+  var player = Player.new(0)
+  bare = player.reach_first_sandbag()
+  expect bare.contains("Holds to rung 7 of 9 #######xx  48° on stone, with 0 sandbags")
+  expect bare.contains("Sandbags 3") and bare.contains("It won't hold all the way.")
+
+  weighted = player.press("b")
+  expect weighted.contains("Holds to rung 9 of 9 #########  48° on stone, with 1 sandbag")
+  expect weighted.contains("Sandbags 2") and weighted.contains("↑ climbs.")
+}
+
+test "the gauge is green for the rungs that hold, and red for the rest" {
+  var player = Player.new(0)
+  _ = player.reach_first_sandbag()
+  colors = status.ladder_line(player.state).first_items(3).map(run => run.style.color)
+  expect colors == [picture.danger_color, picture.safe_color, picture.danger_color]
+}
+
 test "the number is on the screen before every step onto the ladder, all the way home" {
   set_time_limit(120s)
   var player = Player.new(2, (each(20, 80), 12)), screen = ""
