@@ -3,7 +3,7 @@ import random
 import ./geometry { block_size }
 import ./handling { hands_at }
 import ./ladder { Ladder }
-import ./tower { Spot, Tower }
+import ./tower { Floor, Spot, Tower }
 
 fn new_game(seed: Int) -> Game { Game.new(Frozen.of(ruin.generate(u64(seed)))) }
 
@@ -133,4 +133,48 @@ test "wherever she wanders, the scene is sound and the number matches the ladder
   }
 
   expect slips > 0
+}
+
+// A yard with pillars, shelves and pits wherever they happen to fall, which no generator would
+// build.
+fn jumble(edit rng: random.Rng) -> Tower {
+  var tower = Tower.new(30, 16)
+  tower.home = Spot { column: 15, row: 3 }
+  for column in 0..30 {
+    floor = rng.choice(Floor.all)
+    depth = if column != 15 and rng.chance(0.1) { rng.between(0, 2) } else { 3 }
+    for row in 0..depth { tower.set(Spot { column, row }, floor) }
+  }
+
+  for _ in 0..rng.between(2, 8) {
+    column = if rng.chance(0.5) { rng.between(0, 7) } else { rng.between(21, 27) }
+    top = rng.between(3, 11)
+    for row in (if rng.chance(0.5) { 3 } else { top })..=top {
+      for across in 0..rng.between(1, 3) {
+        tower.set(Spot { column: column + across, row }, rng.choice(Floor.all))
+      }
+    }
+  }
+
+  tower
+}
+
+test "in a jumble of masonry, no move panics and the scene matches the model" {
+  set_time_limit(120s)
+  var rng = random.new(each(0..4)), climbs = 0, slips = 0
+  for _ in 0..50 {
+    tower = jumble(edit rng)
+    var scene = Scene.new(tower)
+    for _ in 0..600 {
+      move = rng.choice(Move.all) else panic("there are moves")
+      for _ in 0..rng.between(1, 6) {
+        slip = scene.act(tower, move) catch _ { break }
+        if slip is not none { slips += 1 }
+        if scene.stance is :climbing(_, _) { climbs += 1 }
+        expect_sound(tower, scene)
+      }
+    }
+  }
+
+  expect climbs > 0 and slips > 0
 }

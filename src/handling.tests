@@ -67,6 +67,39 @@ test "it won't lean where she has no room to climb" {
   expect set_down(tower, held(tower, at(24, 7), 7, 3)) is none
 }
 
+test "a foot on the joint between two floors is on the one that it would skid onto" {
+  tower = tower_of("""
+    ....................
+    ....................
+    ....................
+    ###..............###
+    ###..............###
+    ###..............###
+    ###%%%%iiiiii%%%%###
+    """)
+  (heading, column) = each((3, 12), (13, 7))
+  rest = set_down(tower, held(tower, at(column, 1), heading, -2)) else panic("it didn't lean")
+  expect rest.ladder.foot().x % block_size == 0
+  expect rest.lean?.foot == at(column, 1) and rest.lean?.floor == :ice
+}
+
+test "a ladder that touches two ledges leans on the lower" {
+  tower = tower_of("""
+    ..............
+    ..............
+    ..............
+    ...........###
+    ...........###
+    ...........###
+    .......#######
+    .......#######
+    ##############
+    """)
+  rest = set_down(tower, held(tower, at(4, 1), 3, -3)) else panic("it didn't lean")
+  expect rest.lean?.ledge == at(7, 3)
+  expect lean_on(tower, rest.ladder, at(11, 6), 5)?.ladder == rest.ladder
+}
+
 test "a ladder that slips ends up flat, unless a wall stops its foot" {
   var tower = tower_of(yard)
   leaning = set_down(tower, held(tower, at(22, 1), 7, -3))?.ladder else panic("it didn't lean")
