@@ -19,7 +19,7 @@
 - It keeps its angle when it's set down or picked up, and moves at most three blocks in a straight line, to the nearest place that fits.
 - It leans only on the corner of a ledge that's 2 to 9 blocks above its foot, with room for her on every rung. It won't lean on a bare wall or stand upright.
 - It's laid flat only with a floor under each end, and then it always holds. She can't lift it while it's holding her up.
-- She weighs 60 kg, the ladder 12 and a sandbag 20. The ledge's corner is smooth. The sandbags that she carries don't count, and a ladder with nobody on it stays put.
+- She weighs 60 kg, the ladder 12 and a sandbag 20. Friction is 0.85 on rubble, 0.55 on stone, 0.40 on boards, 0.22 on moss and 0.14 on ice. The ledge's corner is smooth. The sandbags that she carries don't count, and a ladder with nobody on it stays put.
 - She's three blocks tall, steps up or down one block, and never jumps or walks off an edge.
 - She reaches the foot, the top, a sandbag or the weathervane from the same block or the next. From the ledge she can drop a sandbag on the foot, but not get it back.
 - In a slip she falls straight down, and the ladder skids until it lies flat or jams. Its sandbags stay where they were. She can carry on from there, if she can reach it.

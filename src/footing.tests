@@ -18,6 +18,15 @@ test "on ice at a low angle, not even the first rung holds" {
   expect Footing { slope: 3, rise: 3, floor: :ice, bags: 0 }.highest_rung(4) == 0
 }
 
+// The claims read each floor's grip from the code, so these are written out again.
+table friction_of(floor: Floor) -> F64 {
+  :rubble => 0.85
+  :stone  => 0.55
+  :boards => 0.40
+  :moss   => 0.22
+  :ice    => 0.14
+}
+
 // Works from the textbook, in floating point, with the angle in radians.
 fn textbook_holds(footing: Footing, rung: Rung) -> Bool {
   step = direction(footing.slope)
@@ -25,7 +34,7 @@ fn textbook_holds(footing: Footing, rung: Rung) -> Bool {
   to_ledge = F64(footing.rise) / angle.sin()
   from_ledge = (12.0 * 5.0 + 60.0 * F64(rung)) * angle.cos() / to_ledge
   support = 72.0 + 20.0 * F64(footing.bags) - from_ledge * angle.cos()
-  from_ledge * angle.sin() <= support * F64(footing.floor.grip) / 100.0
+  from_ledge * angle.sin() <= support * friction_of(footing.floor)
 }
 
 test "every footing agrees with the textbook" {
