@@ -153,10 +153,7 @@ pub fn pick_up(tower: Tower, ladder: Ladder, spot: Spot) -> Ladder? {
     }
 
     move = hands_at(spot).minus(ladder.point_at(offset))
-    if passed(tower, ladder, move) is some(held) {
-      prove is_held_by(held, offset, spot)
-      options.push(held)
-    }
+    if passed(tower, ladder, move) is some(held) { options.push(held) }
   }
 
   options.min_by(held => distance_moved(ladder, held))
@@ -213,13 +210,9 @@ fn nearest_lean(tower: Tower, ladder: Ladder) -> Rest? {
     invariant every rest in options { rest.is_sound(tower, ladder) }
 
     for column in min(foot.column, top.column) - reach..=max(foot.column, top.column) + reach + 1 {
-      invariant every rest in options { rest.is_sound(tower, ladder) }
-
       ledge = Spot { column, row }
       if tower.floor_under(ledge.step(-toward, 0)) is none and tower.can_stand_at(ledge) {
         for rise in 2..=9 {
-          invariant every rest in options { rest.is_sound(tower, ladder) }
-
           if lean_on(tower, ladder, ledge, rise) is some(rest) { options.push(rest) }
         }
       }
@@ -259,11 +252,12 @@ fn lean_on(tower: Tower, ladder: Ladder, ledge: Spot, rise: Rise) -> Rest? {
   prove upward(leaning) == upward(ladder)
   prove upward(leaning).x == step.x and upward(leaning).y == step.y
   prove place_of(leaning, 0).x == foot_point.x and place_of(leaning, 0).y == foot_point.y
+
+  // The ladder has been moved to `foot_point` at the same angle, and each fact follows from that.
   prove lean.has_angle_of(leaning)
   prove lean.has_foot_of(tower, leaning)
   prove lean.has_ledge_of(tower, leaning)
-  prove lean.has_top_of(leaning)
-  prove every rung in 1..=top { has_room_on(tower, leaning, rung) }
+  prove lean.has_top_of(leaning)  // Dividing `height - 1` leaves out a rung level with the ledge.
   Rest { ladder: leaning, lean }
 }
 

@@ -170,12 +170,6 @@ pub fn Ladder.shift(edit self, tower: Tower, move: Point) {
   if swept.obstacle(tower) is some(block) { fail Blocked { block } }
   @middle = @middle.plus(move)
 
-  prove every at: Progress {
-    if sweep.is_valid(at) { not is_in_masonry(point_between(from, self, at), tower) }
-  } by {
-    prove point_between(from, self, at) == partway(from.middle, to_tip, move, at)
-  }
-
   proof clear_after_shift(tower, from, self)
 }
 

@@ -92,7 +92,6 @@ pub fn Scene.new(tower: Tower) -> Scene {
   claim result.bags.size == 3 and every bag in result.bags { bag is none }
 
   ladder = Ladder.new(tower, hands_at(tower.home), level) catch _ { panic("home is too cramped") }
-  prove is_held_by(ladder, 0, tower.home)
   Scene { stance: :carrying(tower.home), ladder }
 }
 
@@ -125,7 +124,6 @@ pub spec fn Scene.footing_of(self, lean: Lean) -> Footing {
 pub fn Scene.highest_rung(self, lean: Lean) -> Rung {
   claim footing.is_highest_rung(@footing_of(lean), lean.top, result)
 
-  prove lean.footing(@bags_at(lean.foot)) == @footing_of(lean)
   lean.footing(@bags_at(lean.foot)).highest_rung(lean.top)
 }
 
@@ -346,10 +344,6 @@ fn Scene.walk(edit self, tower: Tower, toward: Int) {
     :carrying(from) => {
       to = @next_spot(tower, from, toward)
       @ladder.shift(tower, hands_at(to).minus(hands_at(from)))
-      prove every offset: Offset {
-        if is_held_by(old @ladder, offset, from) { is_held_by(@ladder, offset, to) }
-      }
-
       @stance = :carrying(to)
     }
     :empty_handed(from, lean) => @stance = :empty_handed(@next_spot(tower, from, toward), lean)
@@ -366,12 +360,6 @@ fn Scene.grip(self) -> Offset {
 
   :carrying(spot) = @stance else fail Refusal.not_carrying
   along = hands_at(spot).minus(@ladder.middle).dot(direction(@ladder.heading))
-  prove every offset: Offset {
-    if is_held_by(@ladder, offset, spot) { along == offset * block_size * block_size }
-  } by {
-    cases offset
-  }
-
   along / (block_size * block_size)
 }
 

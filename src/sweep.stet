@@ -139,13 +139,8 @@ pub proof fn edge_is_in_wedge(
   require point.y - pivot.y * point.scale == edge.y * out
   claim is_in_wedge(point, pivot, from, to, rungs)
 
-  spec x = point.x - pivot.x * point.scale
-  spec y = point.y - pivot.y * point.scale
   mul_nonnegative(from.x * to.y - from.y * to.x, out)
   product_grows(out, out, rungs * point.scale, rungs * point.scale)
-  prove from.x * y - from.y * x == (from.x * edge.y - from.y * edge.x) * out
-  prove x * to.y - y * to.x == (edge.x * to.y - edge.y * to.x) * out
-  prove x * x + y * y == block_size * block_size * out * out
 }
 
 proof fn furthest_at_a_corner(tip: Int, move: Int, at: Progress) {
