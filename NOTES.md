@@ -18,7 +18,9 @@
 - It may rest on a block's top, but not touch its sides or its underside. It has no thickness: the second rail in the picture is only for show.
 - It keeps its angle when it's set down or picked up, and moves at most three blocks in a straight line, to the nearest place that fits.
 - It leans only on the corner of a ledge that's 2 to 9 blocks above its foot, with room for her on every rung. It won't lean on a bare wall or stand upright.
-- It's laid flat only with a floor under each end, and then it always holds. She can't lift it while it's holding her up.
+- A foot that's exactly on the joint between two blocks is on the one that it would skid onto. A ladder that touches two ledges leans on the lower.
+- In the picture, a cell that has both a rung that holds and one that doesn't is red.
+- The ladder is laid flat only with a floor under each end, and then it always holds. She can't lift it while it's holding her up.
 - She weighs 60 kg, the ladder 12 and a sandbag 20. Friction is 0.85 on rubble, 0.55 on stone, 0.40 on boards, 0.22 on moss and 0.14 on ice. The ledge's corner is smooth. The sandbags that she carries don't count, and a ladder with nobody on it stays put.
 - She's three blocks tall, steps up or down one block, and never jumps or walks off an edge.
 - She reaches the foot, the top, a sandbag or the weathervane from the same block or the next. From the ledge she can drop a sandbag on the foot, but not get it back.
