@@ -128,6 +128,14 @@ test "a hint lasts while it's followed, and leads home from wherever she has wan
   expect player.state.game.is_finished()
 }
 
+// A search takes a good part of a second, so one for each repeat would run out of time.
+test "holding H down gives the same hint, and doesn't freeze the game" {
+  var player = Player.new(2)
+  hinted = player.press("h")
+  for _ in 0..5000 { player.state.hint() }
+  expect hinted.contains("Hint: press ") and player.press("h") == hinted
+}
+
 test "a hint ends when she does something else" {
   var player = Player.new(3)
   expect player.press("h").contains("Hint: press →") and not player.press("z").contains("Hint:")
