@@ -50,6 +50,14 @@ pub fn App.play(edit self, move: Move) {
 }
 
 pub fn App.hint(edit self) {
+  claim identical(@game, old @game)
+  claim @game.is_finished() or @outcome is :hinted(_) | :no_route_found
+
+  // A search takes longer than a key takes to repeat, so one whose answer is showing isn't rerun.
+  claim if old @outcome is :hinted(_) | :no_route_found {
+    route.find never called and @outcome == old @outcome
+  }
+
   if @game.is_finished() { return }
   moves = route.find(@game.ruin.tower, @game.scene)
   @outcome = if moves is some(found) { :hinted(found) } else { :no_route_found }
