@@ -58,7 +58,7 @@ pub fn App.hint(edit self) {
     route.find never called and @outcome == old @outcome
   }
 
-  if @game.is_finished() { return }
+  if @game.is_finished() or @outcome is :hinted(_) | :no_route_found { return }
   moves = route.find(@game.ruin.tower, @game.scene)
   @outcome = if moves is some(found) { :hinted(found) } else { :no_route_found }
 }
