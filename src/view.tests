@@ -25,6 +25,7 @@ fn Player.reach_first_sandbag(edit self) -> Text {
 }
 
 const up = "\x1b[A"
+const right = "\x1b[C"
 
 test "the first screen has the goal, the clock and the keys" {
   var player = Player.new(0)
@@ -67,6 +68,13 @@ test "the gauge, the advice and the count of sandbags keep up with the number" {
   weighted = player.press("b")
   expect weighted.contains("Holds to rung 9 of 9 #########  48° on stone, with 1 sandbag")
   expect weighted.contains("Sandbags 2") and weighted.contains("↑ climbs.")
+}
+
+test "at the edge of the pit, she isn't told to lay the ladder where it won't lie" {
+  var player = Player.new(0)
+  screen = player.press("aaa" + right.repeat(20) + "ad")
+  expect player.press(" ").contains("it needs a clear floor under each end")
+  expect not screen.contains("Space lays it flat")
 }
 
 test "the gauge is green for the rungs that hold, and red for the rest" {
