@@ -6,7 +6,7 @@ import ./geometry { degrees, level }
 import ./handling { Lean }
 import ./keys
 import ./picture { danger_color, safe_color }
-import ./scene { Scene, is_beside }
+import ./scene { Move, Scene, is_beside }
 import ./tower
 
 fn plain(text: Str) -> Run { Run { text } }
@@ -156,13 +156,17 @@ fn advice(game: Game) -> Text {
     _ if game.seconds == 0 => "The tower is to the right. Press ? for how to play, or H for a hint."
     :carrying(_) if scene.preview(tower)?.lean is not none =>
       "Space leans it there. Another angle puts its foot somewhere else."
-    :carrying(_) if scene.ladder.tilt() == level =>
-      "Space lays it flat. To climb, swing it up and take it to a ledge."
+    :carrying(_) if scene.ladder.tilt() == level => offer(
+      game,
+      :set_down_or_pick_up,
+      "Space lays it flat. ",
+    ) + "To climb, swing it up and take it to a ledge."
     :carrying(_) => "Tilt it toward a ledge, with its foot near the floor."
     :empty_handed(spot, _) if spot == tower.home and scene.has_reached_vane =>
       "She can't go home without the ladder."
-    :empty_handed(_, none) => "Space picks it up."
-    :empty_handed(spot, some(lean)) => advice_beside(scene, spot, lean)
+    :empty_handed(_, none) if is_allowed(game, :set_down_or_pick_up) => "Space picks it up."
+    :empty_handed(_, none) => "To lift it, she needs a floor beside it and room to raise it."
+    :empty_handed(spot, some(lean)) => advice_beside(game, spot, lean)
     :climbing(rung, lean) if rung == lean.top => "She's on rung {rung}. ↑ steps onto the ledge."
     :climbing(rung, lean) if rung == scene.highest_rung(lean) =>
       "She's on rung {rung}, and the foot is creaking. The next will slip!"
@@ -170,12 +174,26 @@ fn advice(game: Game) -> Text {
   }
 }
 
-fn advice_beside(scene: Scene, spot: tower.Spot, lean: Lean) -> Str {
-  holds = scene.highest_rung(lean) == lean.top
+fn advice_beside(game: Game, spot: tower.Spot, lean: Lean) -> Text {
+  holds = game.scene.highest_rung(lean) == lean.top
+  weigh = offer(game, :drop_bag, " B puts a sandbag on its foot.")
+  lift = offer(game, :set_down_or_pick_up, " Space picks it up.")
+  haul = offer(game, :set_down_or_pick_up, " Space picks it up, to haul it after her.")
   match (is_beside(spot, lean.foot), is_beside(spot, lean.ledge), holds) {
     (false, false, _) => "She has to be at its foot or its top to climb it."
-    (_, _, false) => "It won't hold all the way. B puts a sandbag on its foot. Space picks it up."
-    (true, _, true) => "↑ climbs. Space picks it up."
-    (false, true, true) => "↓ climbs down. Space picks it up, to haul it after her."
+    (_, _, false) => "It won't hold all the way.{weigh}{lift}"
+    (true, _, true) => "↑ climbs.{lift}"
+    (false, true, true) => "↓ climbs down.{haul}"
   }
+}
+
+// Returns the words, or none of them if the move would be refused.
+fn offer(game: Game, move: Move, words: Str) -> Str {
+  if is_allowed(game, move) { words } else { "" }
+}
+
+fn is_allowed(game: Game, move: Move) -> Bool {
+  var tried = copy game.scene
+  _ = tried.act(game.ruin.tower, move) catch _ { return false }
+  true
 }
