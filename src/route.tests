@@ -1,3 +1,5 @@
+import ./ruin
+import ./script { play }
 import ./sketch { tower_of }
 
 const yard = """
@@ -33,4 +35,15 @@ test "a route that's cut short or skips its sandbag doesn't finish" {
 test "there's no route to a ledge that's higher than the ladder is long" {
   cliff = ".........V\n" + ".........#\n".repeat(9) + "H........#\n##########"
   expect route_through(cliff) is none
+}
+
+// In tower 124, this leaves one sandbag upstairs and brings her down to another, holding the third.
+const up_and_down = ">>>>>>>>>>>>>ddddd >>>>> >>>>>zdzdzdz b^^^^^^^^^^> x>xdddx<<x <<<<<< "
+  + "<<<zzzz>>z b< <xxx>>>xxd >>>>>> >zzzzaaa vvvvvvvvvv"
+
+test "it fetches a sandbag from upstairs, when she has put down all the others" {
+  set_time_limit(120s)
+  tower = ruin.generate(124).tower
+  expect find(tower, play(tower, up_and_down + "b g")) is not none
+  expect find(tower, play(tower, up_and_down + "b ")) is not none
 }

@@ -1,27 +1,7 @@
+import ./script { play }
 import ./sketch { at, tower_of }
 
-table move_for(key: Char) -> Move {
-  '<'  => :walk_left
-  '>'  => :walk_right
-  'z'  => :swing_anticlockwise
-  'x'  => :swing_clockwise
-  'a'  => :slide_left
-  'd'  => :slide_right
-  'w'  => :slide_up
-  's'  => :slide_down
-  '^'  => :climb_up
-  'v'  => :climb_down
-  'b'  => :drop_bag
-  'g'  => :gather_bag
-  else => :set_down_or_pick_up
-}
-
-fn after(picture: Str, keys: Str) -> Scene {
-  tower = tower_of(picture)
-  var scene = Scene.new(tower)
-  for key in keys.chars { _ = scene.act(tower, move_for(key)) }
-  scene
-}
+fn after(picture: Str, keys: Str) -> Scene { play(tower_of(picture), keys) }
 
 const gatehouse = """
   ........#.....
