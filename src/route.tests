@@ -1,3 +1,4 @@
+import random
 import ./ruin
 import ./script { play }
 import ./sketch { tower_of }
@@ -46,4 +47,33 @@ test "it fetches a sandbag from upstairs, when she has put down all the others" 
   tower = ruin.generate(124).tower
   expect find(tower, play(tower, up_and_down + "b g")) is not none
   expect find(tower, play(tower, up_and_down + "b ")) is not none
+}
+
+// Wanders until she has put down her last sandbag. She never slips or drops one from a ledge, so
+// she can always get back what she had.
+fn scatter_bags(tower: Tower, edit scene: Scene, edit rng: random.Rng) {
+  loop {
+    move = rng.choice(Move.all) else panic("there are moves")
+    if move is :drop_bag and scene.lean()?.foot.row != scene.spot().row { continue }
+    for _ in 0..rng.between(1, 6) {
+      scene = after(tower, scene, move) else break
+      if move is :drop_bag and scene.bags_in_hand() == 0 { return }
+    }
+  }
+}
+
+test "however she scatters sandbags that she could gather again, it finds a way home" {
+  set_time_limit(120s)
+  tower = ruin.generate(124).tower
+  var scene = play(tower, up_and_down), rng = random.new(each(0..4))
+  for _ in 0..3 {
+    for _ in 0..5 { scatter_bags(tower, edit scene, edit rng) }
+    moves = find(tower, scene) else panic("it found no route with sandbags at {scene.bags}")
+    var followed = scene
+    for move in moves {
+      followed = after(tower, followed, move) else panic("a move failed")
+    }
+
+    expect followed.is_finished(tower)
+  }
 }
