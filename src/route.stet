@@ -6,26 +6,32 @@ import ./tower { Tower }
 
 // Scenes that differ only in where the other sandbags lie are searched as one, and again only if
 // she gets there with more in hand. That keeps the search small, but it may miss a route.
+//
+// After she has fetched a sandbag that was lying about, she may have to come back the same way with
+// no more in hand than before. `most_carried` makes that a new position.
 data Position {
   stance: Stance,
   middle: Point,
   tilt: Heading,
   bags_on_foot: Bags,
+  most_carried: Bags,
   has_reached_vane: Bool,
 }
 
-fn position_of(scene: Scene) -> Position {
+fn position_of(scene: Scene, most_carried: Bags) -> Position {
   Position {
     stance: scene.stance,
     middle: scene.ladder.middle,
     tilt: scene.ladder.tilt(),
     bags_on_foot: if scene.lean() is some(lean) { scene.bags_at(lean.foot) } else { 0 },
+    most_carried,
     has_reached_vane: scene.has_reached_vane,
   }
 }
 
-// `way_in` is the earlier visit, and the move from there.
-data Visit { scene: Scene, way_in: (Size, Move)? }
+// `most_carried` is the most sandbags that she has had in hand on her way here. `way_in` is the
+// earlier visit, and the move from there.
+data Visit { scene: Scene, most_carried: Bags, way_in: (Size, Move)? }
 
 fn is_worth_trying(scene: Scene, move: Move) -> Bool {
   match move {
@@ -53,8 +59,9 @@ fn moves_to(visits: [Visit], last: Size) -> List<Move> {
 
 // Returns moves that finish the game from `start` without a slip, if it finds any.
 pub fn find(tower: Tower, start: Scene) -> List<Move>? {
-  var visits: List<Visit> = [Visit { scene: start, way_in: none }]
-  var most_bags = Map.of_pairs([(position_of(start), start.bags_in_hand())])
+  carried = start.bags_in_hand()
+  var visits: List<Visit> = [Visit { scene: start, most_carried: carried, way_in: none }]
+  var most_bags = Map.of_pairs([(position_of(start, carried), carried)])
   var at: Size = 0
   while at < visits.size {
     scene = visits[at].scene
@@ -62,10 +69,11 @@ pub fn find(tower: Tower, start: Scene) -> List<Move>? {
     for move in Move.all {
       if not is_worth_trying(scene, move) { continue }
       next = after(tower, scene, move) else continue
-      position = position_of(next)
+      most_carried = max(visits[at].most_carried, next.bags_in_hand())
+      position = position_of(next, most_carried)
       if most_bags.get(position) is some(bags) and bags >= next.bags_in_hand() { continue }
       most_bags[position] = next.bags_in_hand()
-      visits.push(Visit { scene: next, way_in: (at, move) })
+      visits.push(Visit { scene: next, most_carried, way_in: (at, move) })
     }
 
     at += 1
