@@ -72,7 +72,12 @@ pub fn Tower.block(self, spot: Spot) -> Floor? {
   @blocks[spot.row * @width + spot.column.clamp(0, @width - 1)]
 }
 
-pub fn Tower.is_solid(self, spot: Spot) -> Bool { @block(spot) is not none }
+pub fn Tower.is_solid(self, spot: Spot) -> Bool {
+  // The claims about masonry call this too, so it needs a claim of its own.
+  claim result == (@block_at(spot.column, spot.row) is not none)
+
+  @block(spot) is not none
+}
 
 pub fn Tower.floor_under(self, spot: Spot) -> Floor? { @block(spot.step(0, -1)) }
 

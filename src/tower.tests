@@ -18,6 +18,7 @@ test "a block is known by its top" {
 test "past the grid there's bedrock, sky and more of the same ground" {
   tower = tower_of(porch)
   expect tower.is_solid(at(3, -1)) and not tower.is_solid(at(2, 5))
+  expect tower.is_solid(at(each(-90, -1, 5, 90), 0))
   expect tower.block(at(90, 0)) == :ice and not tower.is_solid(at(-90, 1))
 }
 
