@@ -64,6 +64,11 @@ pub fn App.hint(edit self) {
 }
 
 pub fn App.undo(edit self) {
+  // Until the game is over, any move can be taken back, even while she's still falling.
+  claim if not (old @game).is_finished() and (old @game).earlier.size > 0 {
+    (old @game).earlier == @game.earlier + [@game.scene] and @outcome is :undone
+  }
+
   if @game.is_finished() { return }
   @outcome = if @game.undo() { :undone } else { :nothing_to_undo }
 }

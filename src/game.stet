@@ -30,7 +30,11 @@ spec fn is_vane_earned(scenes: [Scene], vane: Spot) -> Bool {
   }
 }
 
-pub fn Game.new(take ruin: Frozen<Ruin>) -> Game { Game { scene: Scene.new(ruin.tower), ruin } }
+pub fn Game.new(take ruin: Frozen<Ruin>) -> Game {
+  claim result.seconds == 0 and result.slips == 0 and result.earlier.size == 0
+
+  Game { scene: Scene.new(ruin.tower), ruin }
+}
 
 pub fn Game.is_finished(self) -> Bool {
   spec tower = @ruin.tower
@@ -60,6 +64,10 @@ pub fn Game.play(edit self, move: Move) -> Slip? {
     @seconds == old @seconds + if result is not none { 60 } else { 1 }
   }
 
+  claim if succeeds {
+    @slips == old @slips + if result is not none { 1 } else { 0 }
+  }
+
   // The scene changes by this move alone, so all that `act` claims holds of a game.
   claim Scene.act.calls.size == 1
   claim before Scene.act(start, tower, made) {
@@ -85,7 +93,7 @@ pub fn Game.play(edit self, move: Move) -> Slip? {
 pub fn Game.undo(edit self) -> Bool {
   claim result == ((old @earlier).size > 0)
   claim if result { old @earlier == @earlier + [@scene] } else { @scene == old @scene }
-  claim @seconds == old @seconds and identical(@ruin, old @ruin)
+  claim @seconds == old @seconds and @slips == old @slips and identical(@ruin, old @ruin)
 
   @scene = @earlier.pop() else return false
   true

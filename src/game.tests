@@ -25,7 +25,7 @@ test "a slip costs a minute, and undo puts her back on the last rung without the
   before = climb_carelessly(edit game)
   seconds = game.earlier.size - 1 + 60
   expect game.seconds == seconds and game.slips == 1 and game.scene.lean() is none
-  expect game.undo() and game.scene == before and game.seconds == seconds
+  expect game.undo() and game.scene == before and game.seconds == seconds and game.slips == 1
 }
 
 test "the route finishes in par, and all of it can be undone" {
