@@ -63,6 +63,8 @@ fn forecast(scene: Scene, lean: Lean, verb: Str) -> List<Run> {
   ]
 }
 
+const bridge_words = "Lying flat, every rung holds."
+
 // Says how the ladder is, and above all how high it will hold.
 pub fn ladder_line(state: App) -> List<Run> {
   spec now = state.game.scene
@@ -71,6 +73,12 @@ pub fn ladder_line(state: App) -> List<Run> {
   claim if now.lean() is some(lean) { announces(result, "Holds", now, lean) }
   claim if now.preview(state.game.ruin.tower) returns some(rest) and rest.lean is some(lean) {
     announces(result, "Would hold", now, lean)
+  }
+
+  // A ladder is called safe to walk on only if it has a floor under each end.
+  claim if now.stance is :empty_handed(_, none) and state.outcome is not :slipped(_, _) {
+    result.first() is some(run)
+      and (run.text == bridge_words) == handling.lies_flat(state.game.ruin.tower, now.ladder)
   }
 
   (game, scene) = (state.game, state.game.scene)
@@ -91,7 +99,7 @@ pub fn ladder_line(state: App) -> List<Run> {
   }
 
   if handling.is_bridge(game.ruin.tower, scene.ladder) {
-    [strong("Lying flat, every rung holds.", safe_color)]
+    [strong(bridge_words, safe_color)]
   } else {
     [plain("The ladder has fallen, and won't hold her until she sets it down again.")]
   }
