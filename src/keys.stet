@@ -45,6 +45,15 @@ pub fn describe(moves: [Move]) -> Text {
 expect describe([:walk_left, :walk_left, :set_down_or_pick_up, :drop_bag, :climb_up])
   == "← 2 times, then Space, then B"
 
+test "each key does what the help and README.md say" {
+  expect describe([:walk_left, :walk_right]) == "←, then →"
+  expect describe([:climb_up, :climb_down]) == "↑, then ↓"
+  expect describe([:swing_anticlockwise, :swing_clockwise]) == "Z, then X"
+  expect describe([:slide_up, :slide_down]) == "W, then S"
+  expect describe([:slide_left, :slide_right]) == "A, then D"
+  expect describe([:set_down_or_pick_up, :drop_bag, :gather_bag]) == "Space, then B, then G"
+}
+
 test "each move has a key of its own" {
   expect Set.of(Move.all.map(move => key_name(move))).size == Move.all.size
 }

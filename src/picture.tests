@@ -109,3 +109,8 @@ test "the picture's digit is the number, and the rungs are green up to it and re
     for part in ["digit", "last green", "first red"] { expect seen.has("{kind} {part}") }
   }
 }
+
+test "the safe color is green, and the dangerous one is red" {
+  expect safe_color is :rgb(red, green, blue) and green > max(red, blue)
+  expect danger_color is :rgb(red, green, blue) and red > max(green, blue)
+}
