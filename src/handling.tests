@@ -1,3 +1,4 @@
+import random
 import ./geometry { Heading }
 import ./sketch { at, tower_of }
 
@@ -108,4 +109,58 @@ test "a ladder that slips ends up flat, unless a wall stops its foot" {
   tower.set(at(19, 1), :stone)
   jammed = skid(tower, leaning).last() else panic("it has no poses")
   expect jammed.tilt() == 5 and spot_of(jammed.foot()) == at(20, 1)
+}
+
+// A slow model, which tries the ladder on every corner in the tower. Returns the square of how far
+// it would move for each lean.
+fn distances_to_leans(tower: Tower, ladder: Ladder) -> List<Int> {
+  (foot, top) = (ladder.foot(), ladder.top())
+  step = Point { x: (top.x - foot.x) / 10, y: (top.y - foot.y) / 10 }
+  toward = step.x.sign()
+  var distances = List<Int>()
+  for index in 0..tower.width * tower.height {
+    ledge = at(index % tower.width, index / tower.width)
+    if not tower.can_stand_at(ledge) or tower.is_solid(ledge.step(-toward, -1)) { continue }
+    corner = Point { x: ledge.column + (1 - toward) / 2, y: ledge.row }.times(2210)
+    for rise in 2..=9 {
+      rungs = [1, 2, 3, 4, 5, 6, 7, 8, 9, 10].filter(rung => rung * step.y < rise * 2210)
+      run = (rise * 2210 * step.x.abs()).ceil_div(step.y)
+      end = corner.minus(Point { x: toward * run, y: rise * 2210 })
+      move = end.minus(foot)
+      fits = 10 * step.y > rise * 2210
+        and move.squared_length() <= 6630 * 6630
+        and tower.can_stand_at(spot_of(end.minus(Point { x: toward, y: 0 })))
+        and rungs.all(rung => tower.has_room_at(spot_of(end.plus(step.times(rung)))))
+      if not fits { continue }
+      var moved = copy ladder
+      moved.shift(tower, move) catch _ { continue }
+      distances.push(move.squared_length())
+    }
+  }
+
+  distances
+}
+
+test "it leans wherever a model can, and in the nearest place" {
+  set_time_limit(120s)
+  var rng = random.new(0), choices = 0
+  for _ in 0..300 {
+    var tower = Tower.new(24, 12)
+    for _ in 0..10 {
+      shelf = at(rng.below(22), rng.below(10))
+      for across in 0..rng.between(1, 3) { tower.set(shelf.step(across, 0), :stone) }
+    }
+
+    for _ in 0..200 {
+      spot = at(rng.below(24), rng.below(8))
+      ladder = held(tower, spot, rng.below(32), rng.between(-5, 5)) catch _ { continue }
+      if ladder.heading % 8 == 0 { continue }
+      distances = distances_to_leans(tower, ladder)
+      if Set.of(distances).size > 1 { choices += 1 }
+      moved = set_down(tower, ladder).map(rest => rest.ladder.middle.minus(ladder.middle))
+      expect moved?.squared_length() == distances.min()
+    }
+  }
+
+  expect choices > 10
 }
