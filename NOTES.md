@@ -3,6 +3,8 @@
 ## Open questions about the spec
 - **Does undoing a slip give the time back?** Here it doesn't. Undo puts everything back but the clock, since a slip would otherwise cost nothing.
 - **What is "the highest rung" of a ladder that sticks up past its ledge?** Here only the rungs below the ledge count, since she steps off there. 0 means that not even the first will hold.
+- **Should a wall just behind the foot stop a slip?** Here it doesn't, since the spec names only the angle, the floor and her height. So where the foot is within a fifth of a block of a wall or a drop, she falls and the screen says that the ladder has too, though it hasn't moved. It could hold at a wall, and go over a drop.
+- **Should throwing a game away ask first?** Here Q, Shift-R and Shift-N act at once. Q is next to W and A, and with Caps Lock on, plain R and N count too.
 
 ## Rules that must always hold
 1. The ladder never passes through masonry, even partway through a swing.
@@ -16,7 +18,7 @@
 ## Other rules
 - The ladder is 10 blocks long, with a rung at each block. It's held at one of 32 angles, by a rung or an end, two blocks above her feet.
 - It may rest on a block's top, but not touch its sides or its underside. It has no thickness: the second rail in the picture is only for show.
-- It keeps its angle when it's set down or picked up, and moves at most three blocks in a straight line, to the nearest place that fits.
+- It keeps its angle when it's set down or picked up, and moves at most three blocks in a straight line, to the nearest place that fits. A level ladder only goes straight down to her feet.
 - It leans only on the corner of a ledge that's 2 to 9 blocks above its foot, with room for her on every rung. It won't lean on a bare wall or stand upright.
 - A foot that's exactly on the joint between two blocks is on the one that it would skid onto. A ladder that touches two ledges leans on the lower.
 - In the picture, a cell that has both a rung that holds and one that doesn't is red.
@@ -24,7 +26,9 @@
 - She weighs 60 kg, the ladder 12 and a sandbag 20. Friction is 0.85 on rubble, 0.55 on stone, 0.40 on boards, 0.22 on moss and 0.14 on ice. The ledge's corner is smooth. The sandbags that she carries don't count, and a ladder with nobody on it stays put.
 - She's three blocks tall, steps up or down one block, and never jumps or walks off an edge.
 - She reaches the foot, the top, a sandbag or the weathervane from the same block or the next. From the ledge she can drop a sandbag on the foot, but not get it back.
-- In a slip she falls straight down, and the ladder skids until it lies flat or jams. Its sandbags stay where they were. She can carry on from there, if she can reach it.
-- The game ends when she's under the HOME sign with the ladder, after the weathervane. The sandbags needn't come home.
+- In a slip she falls straight down, and the ladder skids until it lies flat, jams or comes to the edge of its floor. Its sandbags stay where they were. She can carry on from there, if she can reach it.
+- The game ends when she's under the HOME sign with the ladder, after the weathervane. The sandbags needn't come home, and nothing can be undone after that.
+- The advice under the picture offers a key only if its move would be allowed.
+- A hint is free, and never includes a slip. It stays the same for as long as she follows it.
 - Par is the time of the route that the generator found. Up to one and a half times par earns three stars, and up to three times par earns two.
 - Nothing is saved. A tower's number always gives the same tower.

@@ -30,16 +30,16 @@ These hold in any tower, after any moves and undos. They cover calls that return
 - **The ladder is the same length at every angle.**
 - **The highest rung is right.** The forces balance within the floor's grip on every rung up to that number, and on none between it and the ledge. She slips just when she steps above it, from either end, and it can't change while she's on the ladder. The weights and grips are the code's own, and a test compares them with a separate copy.
 - **That number is for the ladder where it really stands.** It uses the ladder's own angle, the floor under its foot, the sandbags in that block, and a ledge whose corner it meets to within 1/2210 of a block. Setting it down gives just what was previewed. That a lean is found when there is one is only tested, and the forces ignore anything else that the ladder touches.
-- **The line under the picture begins with that number,** whenever the ladder is leaning or would lean. The picture's digit is the number for the lean that it marks, and a rung's color is green just up to the number that it's given. Choosing that lean and number, and getting any of it onto the screen, are only tested.
+- **The line under the picture begins with that number,** whenever the ladder is leaning or would lean. The picture's digit is the number for the lean that it marks, and of the rungs below the ledge, just those up to the number that it's given get the safe color. Choosing that lean and number, and getting any of it onto the screen, are only tested. A ladder that's lying somewhere is said to hold only if it has a floor under each end.
 - **A sandbag, a rougher floor or a lower rung never causes a slip.**
 - **No sandbag appears or vanishes.** She starts with three, and each is in her hands or on a floor. One moves only when she drops it on the foot, from beside the foot or the ledge, or gathers it from beside her. She can always do those, unless she's on a rung. A slip moves none.
 - **She never stands in stone or on thin air.** She's on a floor, on a rung of the leaning ladder, or on the ladder laid flat with a floor under each end. A ladder that she carries is in her hands.
 - **Nothing jumps.** She walks a block or climbs a rung at a time, steps on or off the ladder only at its foot or its ledge, and falls straight down in a slip. The ladder moves three blocks at most as she lifts it or sets it down, and stays where she left it unless it slips. That she's allowed each step that she should be is only tested.
 - **She finishes only at home with the ladder in her hands,** after standing beside the weathervane in a move that hasn't been undone. Walking or climbing to it always counts, and coming home with the ladder then always finishes.
-- **A slip costs a minute, and undo puts back everything else** but the count of slips. A move that's refused changes nothing.
+- **A slip costs a minute, and undo puts back everything else** but the count of slips. Any move can be undone until the game is over. A move that's refused changes nothing.
 
 ## What's checked as it runs
 Each tower is played through to the finish, by the game's own moves and without a slip, before it's shown. That it has a floor at home, and room there for her and the ladder, is checked at the start of each game.
 
 ## What's only tested
-Besides what's named above: which key does what, which of several places the ladder is set down in, how far it skids, the hints, the rest of the screen, and that the generator finds a tower. The tests wander at random through real towers and jumbled yards and compare each scene with a model, read the digit and the rungs' colors back off the picture, and play a whole tower in the built program. A hint's search can miss a way that depends on moving sandbags about.
+Besides what's named above: which key does what, which of several places the ladder is set down in, how far it skids, the hints, the advice, the rest of the screen, and that the generator finds a tower. The tests wander at random through real towers and jumbled yards and compare each scene with a model, read the digit and the rungs' colors back off the picture, and play a whole tower in the built program. A hint's search fetches sandbags that she has left about, but doesn't try every way to place them, so it could still miss a route.

@@ -262,7 +262,7 @@ fn lean_on(tower: Tower, ladder: Ladder, ledge: Spot, rise: Rise) -> Rest? {
 }
 
 // Returns each pose of a leaning ladder as its foot skids out and its top drops, ending where it
-// lies flat or jams.
+// lies flat, jams or runs out of floor.
 pub fn skid(tower: Tower, leaning: Ladder) -> List<Ladder> {
   claim result.last() is some(fallen) and is_clear_fall(tower, leaning, result, fallen)
 
