@@ -25,7 +25,13 @@ fn Player.reach_first_sandbag(edit self) -> Text {
 }
 
 const up = "\x1b[A"
+const down = "\x1b[B"
 const right = "\x1b[C"
+const left = "\x1b[D"
+
+// These read a screen of 24 rows.
+fn ladder_row(screen: Str) -> Text { screen.lines()[21] }
+fn message_row(screen: Str) -> Text { screen.lines()[22] }
 
 test "the first screen has the goal, the clock and the keys" {
   var player = Player.new(0)
@@ -57,6 +63,48 @@ test "she climbs as many rungs as the screen says, slips on the next, and can un
 
   expect player.state.effect() is :nothing
   expect player.press("u").lines()[1..22] == on_highest.lines()[1..22]
+}
+
+const jolted = "The ladder jolts and throws her off! That cost a minute. Press U to undo."
+
+test "a slip with a wall behind the foot leaves the ladder leaning" {
+  var player = Player.new(4)
+  _ = player.press(right.repeat(13) + "ddd " + right.repeat(6) + " " + right.repeat(4))
+  thrown = player.press("zzdddzdzdd{right}z{right}zd{right} " + up.repeat(3))
+  expect thrown.contains("Time 1:47") and player.state.game.slips == 1
+  expect ladder_row(thrown).starts_with("Holds to rung 2 of 7") and message_row(thrown) == jolted
+  expect player.press(up.repeat(5)) == thrown and player.press(down) == thrown
+
+  weighted = player.press("b")
+  expect weighted.contains("Time 1:48") and ladder_row(weighted).starts_with("Holds to rung 3 of 7")
+  expect player.press(up.repeat(3)).contains("Time 1:51")
+  expect player.state.game.scene.stance is :climbing(3, _)
+
+  again = player.press(up)
+  expect again.contains("Time 2:51") and message_row(again) == jolted
+  expect player.press("u").contains("Time 2:51")
+  expect player.state.game.scene.stance is :climbing(3, _)
+}
+
+test "a slip with a drop behind the foot leaves the ladder leaning" {
+  var player = Player.new(15)
+  _ = player.press(right.repeat(13) + "ddd " + right.repeat(6) + " ")
+  thrown = player.press("{right}zddzzzddddz{right}{right} " + up.repeat(2))
+  expect thrown.contains("Time 1:40")
+  expect ladder_row(thrown).starts_with("Holds to rung 1 of 5") and message_row(thrown) == jolted
+  expect player.press(left + up).contains("Time 1:42")
+  expect player.state.game.scene.stance is :climbing(1, _)
+}
+
+test "a ladder that skids and jams has slipped, but hasn't fallen" {
+  var player = Player.new(4)
+  skidding = player.press(right.repeat(12) + "xxx " + down)
+  expect skidding.contains("Time 1:16")
+  expect ladder_row(skidding) == "Its foot skids out from under her."
+  expect message_row(skidding) == "The ladder slips! That cost a minute. Press U to undo."
+  expect ladder_row(player.press("g"))
+    == "The ladder has slipped, and won't hold her until she sets it down again."
+  expect message_row(player.press(up)) == "The ladder isn't leaning on anything."
 }
 
 test "the gauge, the advice and the count of sandbags keep up with the number" {
