@@ -54,6 +54,11 @@ pub fn Game.is_finished(self) -> Bool {
   @scene.is_finished(@ruin.tower)
 }
 
+// Says that the ladder isn't where it was before the last move.
+pub spec fn Game.has_ladder_moved(self) -> Bool {
+  @earlier.last() is some(before) and before.ladder != @scene.ladder
+}
+
 // The time that the generator's own route takes.
 pub fn Game.par_seconds(self) -> Int { @ruin.route.size * seconds_per_move }
 

@@ -237,6 +237,11 @@ pub fn Scene.act(edit self, tower: Tower, move: Move) -> Slip? {
     }
   }
 
+  // A ladder that hasn't moved leans just as it did, unless she has lifted it or set it down.
+  claim if @ladder == old @ladder and move is not :set_down_or_pick_up {
+    @lean() == (old self).lean()
+  }
+
   // A move can't make a new ladder somewhere else, so it has to shift or swing the one there is.
   claim Ladder.new never called
 

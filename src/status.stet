@@ -5,6 +5,7 @@ import ./game { Game }
 import ./geometry { degrees, level }
 import ./handling { Lean }
 import ./keys
+import ./ladder
 import ./picture { danger_color, safe_color }
 import ./scene { Move, Scene, is_beside }
 import ./tower
@@ -64,6 +65,8 @@ fn forecast(scene: Scene, lean: Lean, verb: Str) -> List<Run> {
 }
 
 const bridge_words = "Lying flat, every rung holds."
+const skid_words = "Its foot skids out from under her."
+const fallen_words = "The ladder has fallen, and won't hold her until she sets it down again."
 
 // Says how the ladder is, and above all how high it will hold.
 pub fn ladder_line(state: App) -> List<Run> {
@@ -81,8 +84,16 @@ pub fn ladder_line(state: App) -> List<Run> {
       and (run.text == bridge_words) == handling.lies_flat(state.game.ruin.tower, now.ladder)
   }
 
+  // It's said to skid only if it has just moved, and to have fallen only if it's level.
+  claim if now.stance is :empty_handed(_, none) and result.first() is some(run) {
+    (run.text == skid_words) == (state.outcome is :slipped(_, _) and state.game.has_ladder_moved())
+      and if state.outcome is not :slipped(_, _) and run.text != bridge_words {
+        (run.text == fallen_words) == (ladder.upward(now.ladder).y == 0)
+      }
+  }
+
   (game, scene) = (state.game, state.game.scene)
-  if state.outcome is :slipped(_, _) { return [plain("Its foot skids out from under her.")] }
+  if state.outcome is :slipped(_, _) { return [plain(skid_words)] }
   if scene.lean() is some(lean) { return forecast(scene, lean, "Holds") }
   if scene.preview(game.ruin.tower)?.lean is some(lean) {
     return forecast(scene, lean, "Would hold")
@@ -101,7 +112,7 @@ pub fn ladder_line(state: App) -> List<Run> {
   if handling.is_bridge(game.ruin.tower, scene.ladder) {
     [strong(bridge_words, safe_color)]
   } else {
-    [plain("The ladder has fallen, and won't hold her until she sets it down again.")]
+    [plain(fallen_words)]
   }
 }
 
