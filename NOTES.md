@@ -3,17 +3,17 @@
 ## Open questions about the spec
 - **Does undoing a slip give the time back?** Here it doesn't. Undo puts everything back but the clock, since a slip would otherwise cost nothing.
 - **What is "the highest rung" of a ladder that sticks up past its ledge?** Here only the rungs below the ledge count, since she steps off there. 0 means that not even the first will hold.
-- **Should a wall just behind the foot stop a slip?** Here it doesn't, since the spec names only the angle, the floor and her height. So where the foot is within a fifth of a block of a wall or a drop, she falls and the screen says that the ladder has too, though it hasn't moved. It could hold at a wall, and go over a drop.
 - **Should throwing a game away ask first?** Here Q, Shift-R and Shift-N act at once. Q is next to W and A, and with Caps Lock on, plain R and N count too.
 
 ## Rules that must always hold
 1. The ladder never passes through masonry, even partway through a swing.
 2. The ladder is rigid: it's the same length at every angle.
-3. The number shown before a climb is right: every rung up to it holds, and the next one slips.
+3. Whenever she can climb the ladder, even just after a slip, the number is shown and is right: every rung up to it holds, and the next one slips.
 4. A slip costs time, and undo puts everything else back as it was.
 5. Every tower can be finished with the sandbags that she's given.
 6. She finishes only by reaching the weathervane and then bringing the ladder home.
 7. No sandbag appears or vanishes, and she never stands in stone or on thin air.
+8. What the screen says of the ladder is true of where it stands.
 
 ## Other rules
 - The ladder is 10 blocks long, with a rung at each block. It's held at one of 32 angles, by a rung or an end, two blocks above her feet.
@@ -26,7 +26,10 @@
 - She weighs 60 kg, the ladder 12 and a sandbag 20. Friction is 0.85 on rubble, 0.55 on stone, 0.40 on boards, 0.22 on moss and 0.14 on ice. The ledge's corner is smooth. The sandbags that she carries don't count, and a ladder with nobody on it stays put.
 - She's three blocks tall, steps up or down one block, and never jumps or walks off an edge.
 - She reaches the foot, the top, a sandbag or the weathervane from the same block or the next. From the ledge she can drop a sandbag on the foot, but not get it back.
+- A wall or a drop behind the foot changes no number. Above that number she still falls, loses a minute and counts a slip.
 - In a slip she falls straight down, and the ladder skids until it lies flat, jams or comes to the edge of its floor. Its sandbags stay where they were. She can carry on from there, if she can reach it.
+- A ladder that a slip doesn't move at all is said to jolt, and is still leaning like any other. One that moves, however little, no longer leans. It's said to have fallen only if it ends level, and otherwise to have slipped.
+- After any slip, ↑ and ↓ do nothing until she has tried another move, undone or asked for a hint, so a held key costs one minute only.
 - The game ends when she's under the HOME sign with the ladder, after the weathervane. The sandbags needn't come home, and nothing can be undone after that.
 - The advice under the picture offers a key only if its move would be allowed.
 - A hint is free, and never includes a slip. It stays the same for as long as she follows it.

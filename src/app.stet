@@ -23,8 +23,8 @@ pub type App {
   pub readonly outcome: Outcome = :fine,
   pub is_showing_help: Bool = false,
 }
-  // The news of a slip takes the number's place, so it mustn't last until there's a climb to make.
-  claim if @outcome is :slipped(_, _) { @game.scene.stance is :empty_handed(_, none) }
+  // The news of a slip lasts only while the scene is as the slip left it.
+  claim if @outcome is :slipped(_, _) { @game.is_thrown_off() }
 
 pub fn App.new(take ruin: Frozen<Ruin>) -> App { App { game: Game.new(ruin) } }
 

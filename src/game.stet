@@ -59,6 +59,11 @@ pub spec fn Game.has_ladder_moved(self) -> Bool {
   @earlier.last() is some(before) and before.ladder != @scene.ladder
 }
 
+// Says that she's off the ladder, as after a slip, and that it still leans just if it didn't move.
+pub spec fn Game.is_thrown_off(self) -> Bool {
+  @scene.stance is :empty_handed(_, lean) and (lean is none) == @has_ladder_moved()
+}
+
 // The time that the generator's own route takes.
 pub fn Game.par_seconds(self) -> Int { @ruin.route.size * seconds_per_move }
 
@@ -84,7 +89,7 @@ pub fn Game.play(edit self, move: Move) -> Slip? {
   }
 
   claim identical(@ruin, old @ruin)
-  claim if succeeds and result is not none { @scene.stance is :empty_handed(_, none) }
+  claim if succeeds and result is not none { @is_thrown_off() }
 
   before = @scene
   slip = @scene.act(@ruin.tower, move)

@@ -1,5 +1,6 @@
 // Reads the number back off the picture, for leans at many angles in real towers.
 import ./scene { Move }
+import ./script { play }
 
 // What's on the screen, by column and then by row from the top.
 type Screen { corner: Spot, cells: Map<(Int, Int), (Char, Color)> }
@@ -108,6 +109,18 @@ test "the picture's digit is the number, and the rungs are green up to it and re
   for kind in ["preview", "ladder"] {
     for part in ["digit", "last green", "first red"] { expect seen.has("{kind} {part}") }
   }
+}
+
+test "the digit and the colors are still there after a slip that doesn't move the ladder" {
+  generated = ruin.generate(4)
+  var scene = play(generated.tower, ">>>>>>>>>>>>>ddd >>>>>> >>>>zzdddzdzdd>z>zd> ^^^")
+  :empty_handed(_, some(lean)) = scene.stance else panic("she isn't beside a leaning ladder")
+  landed = expect_shown(generated, scene, scene.ladder, lean)
+  expect landed == Set.of(["ladder digit", "ladder last green"])
+
+  // She has landed in front of the rung that threw her, so it's seen once she steps aside.
+  _ = scene.act(generated.tower, :walk_right)
+  expect expect_shown(generated, scene, scene.ladder, lean).has("ladder first red")
 }
 
 test "the safe color is green, and the dangerous one is red" {

@@ -224,7 +224,8 @@ pub fn Scene.act(edit self, tower: Tower, move: Move) -> Slip? {
   claim if succeeds and result is none { is_one_step(old @stance, move, @stance) }
   claim if succeeds and result is not none {
     rung_tried(old @stance, move) is some(rung)
-      and @stance is :empty_handed(landing, none)
+      and @stance is :empty_handed(landing, lean)
+      and (lean is none) == (@ladder != old @ladder)
       and is_straight_fall(tower, old @ladder, rung, landing)
   }
 
@@ -463,8 +464,11 @@ fn Scene.step_on(edit self, tower: Tower, lean: Lean, rung: Rung) -> Slip? {
   }
 
   poses = handling.skid(tower, @ladder)
-  @ladder = poses[poses.size - 1]
-  @stance = :empty_handed(landing, none)
+  ended = poses[poses.size - 1]
+
+  // With a wall or a drop right behind its foot, it has nowhere to skid to.
+  @stance = :empty_handed(landing, if ended == @ladder { lean } else { none })
+  @ladder = ended
   Slip { from, poses }
 }
 

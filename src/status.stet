@@ -93,8 +93,8 @@ pub fn ladder_line(state: App) -> List<Run> {
   }
 
   (game, scene) = (state.game, state.game.scene)
-  if state.outcome is :slipped(_, _) { return [plain(skid_words)] }
   if scene.lean() is some(lean) { return forecast(scene, lean, "Holds") }
+  if state.outcome is :slipped(_, _) { return [plain(skid_words)] }
   if scene.preview(game.ruin.tower)?.lean is some(lean) {
     return forecast(scene, lean, "Would hold")
   }
@@ -111,8 +111,10 @@ pub fn ladder_line(state: App) -> List<Run> {
 
   if handling.is_bridge(game.ruin.tower, scene.ladder) {
     [strong(bridge_words, safe_color)]
-  } else {
+  } else if scene.ladder.tilt() == level {
     [plain(fallen_words)]
+  } else {
+    [plain("The ladder has slipped, and won't hold her until she sets it down again.")]
   }
 }
 
@@ -123,6 +125,12 @@ pub fn message(state: App) -> List<Run> {
     :refused(reason) => [strong(reason.message, :yellow)]
     :blocked(_) => [
       strong("Clunk! It would hit the masonry. Slide it, swing it or step away.", :yellow),
+    ]
+    :slipped(_, _) if state.game.scene.lean() is not none => [
+      strong(
+        "The ladder jolts and throws her off! That cost a minute. Press U to undo.",
+        danger_color,
+      ),
     ]
     :slipped(_, _) => [
       strong("The ladder slips! That cost a minute. Press U to undo.", danger_color),
