@@ -25,6 +25,15 @@ test "Ctrl-C isn't a success" {
   expect main() == 130
 }
 
+test "Ctrl-C quits at once while she's being asked" {
+  run_as_written()
+  Env.arguments = ["2"]
+  Stdin.after(1s, "\x1b[C")
+  Stdin.after(2s, "q")
+  Stdin.after(3s, "\x03")
+  expect main() == 130
+}
+
 test "the terminal is put back after SIGTERM" {
   run_as_written()  // If the signal were lost, the program would rightly keep running.
   Signals.after(1s, :term)

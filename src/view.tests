@@ -163,6 +163,55 @@ test "only capital R and N throw the game away" {
   expect player.press("N").contains("Tower 0")
 }
 
+const how_to_answer = "and lose this game? Y for yes, any other key to play on."
+
+test "Q asks first, and any key but Y plays on" {
+  var player = Player.new(2)
+  hinted = player.press(right.repeat(5) + "h")
+  expect hinted.contains("Time 0:05") and message_row(hinted).starts_with("Hint: press ")
+  expect message_row(player.press("q")) == "Quit, {how_to_answer}"
+  expect player.press(right) == hinted
+  expect player.press("qqy") == hinted and not player.session.has_quit()
+
+  _ = player.press("qy")
+  expect player.session.has_quit()
+}
+
+test "starting over and moving on ask first, even when every move has been undone" {
+  var player = Player.new(2)
+  first = player.press("")
+  expect message_row(player.press(right.repeat(5) + "R")) == "Start over, {how_to_answer}"
+  expect player.press("y") == first
+
+  undone = player.press(right + "u")
+  expect undone.contains("Time 0:01") and undone.contains("Tower 2")
+  expect message_row(player.press("N")) == "Go to the next tower, {how_to_answer}"
+  expect player.press("N") == undone
+
+  next = player.press("NY")
+  expect next.contains("Time 0:00") and next.contains("Tower 3")
+}
+
+test "with nothing to lose, the three keys act at once" {
+  set_time_limit(120s)
+  var player = Player.new(2)
+  first = player.press("")
+  if each(false, true) {
+    for move in copy player.state.game.ruin.route { player.state.play(move) }
+    expect player.press("").contains("The job is done")
+  }
+
+  key = each("R", "N", "q")
+  screen = player.press(key)
+  expect player.session.has_quit() == (key == "q")
+  if key == "R" { expect screen == first }
+  if key == "N" {
+    expect screen.contains("Time 0:00") and screen.contains("Tower 3")
+    _ = player.press("q")
+    expect player.session.has_quit()
+  }
+}
+
 test "a screen of any size can be drawn" {
   var player = Player.new(0)
   _ = player.reach_first_sandbag()
