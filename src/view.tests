@@ -212,6 +212,36 @@ test "with nothing to lose, the three keys act at once" {
   }
 }
 
+// Every letter, digit and sign, and the keys that type nothing.
+fn keyboard() -> List<Key> {
+  var found: List<Key> = [:enter, :tab, :backspace, :escape, :up, :down, :left, :right, :home, :end]
+  found.extend([:page_up, :page_down, :insert, :delete, :function(1), :char('é')])
+  for byte in u8(32)..=126 { found.push(:char(Char(byte))) }
+  found
+}
+
+test "no key loses a game that's under way, but for Y just after she has been asked" {
+  set_time_limit(120s)
+  var start = Player.new(2)
+  playing = start.press(right.repeat(5) + "h")
+  typed = each("", "?", "?q", "q", "Q", "R", "N", "qq", "Rz")
+  for key in keyboard() {
+    for mods in [tui.Mods.plain, :ctrl, :alt] {
+      if key == :char('c') and mods is :ctrl { continue }
+      var player = Player { state: start.state, session: ui.Session.new((80, 24)) }
+      is_asked = message_row(player.press(typed)).ends_with(how_to_answer)
+      player.session.send_event(:key(key, mods))
+      screen = player.press("")
+
+      game = player.state.game
+      is_lost = player.session.has_quit() or game.ruin.seed != 2 or game.seconds < 5
+      is_yes = key is :char('y') | :char('Y') and mods is :plain
+      expect is_lost == (is_asked and is_yes)
+      if is_asked and not is_yes { expect screen == playing }
+    }
+  }
+}
+
 test "a screen of any size can be drawn" {
   var player = Player.new(0)
   _ = player.reach_first_sandbag()
