@@ -3,7 +3,6 @@
 ## Open questions about the spec
 - **Does undoing a slip give the time back?** Here it doesn't. Undo puts everything back but the clock, since a slip would otherwise cost nothing.
 - **What is "the highest rung" of a ladder that sticks up past its ledge?** Here only the rungs below the ledge count, since she steps off there. 0 means that not even the first will hold.
-- **Should throwing a game away ask first?** Here Q, Shift-R and Shift-N act at once. Q is next to W and A, and with Caps Lock on, plain R and N count too.
 
 ## Rules that must always hold
 1. The ladder never passes through masonry, even partway through a swing.
@@ -14,6 +13,7 @@
 6. She finishes only by reaching the weathervane and then bringing the ladder home.
 7. No sandbag appears or vanishes, and she never stands in stone or on thin air.
 8. What the screen says of the ladder is true of where it stands.
+9. Ctrl-C aside, no key loses a game that's under way unless the player has just been asked and has answered Y.
 
 ## Other rules
 - The ladder is 10 blocks long, with a rung at each block. It's held at one of 32 angles, by a rung or an end, two blocks above her feet.
@@ -31,6 +31,8 @@
 - A ladder that a slip doesn't move at all is said to jolt, and is still leaning like any other. One that moves, however little, no longer leans. It's said to have fallen only if it ends level, and otherwise to have slipped.
 - After any slip, ↑ and ↓ do nothing until she has tried another move, undone or asked for a hint, so a held key costs one minute only.
 - The game ends when she's under the HOME sign with the ladder, after the weathervane. The sandbags needn't come home, and nothing can be undone after that.
+- A game is under way when its clock is past 0:00 and it isn't finished. Q, Shift-R and Shift-N then ask first, in the message's line, and otherwise act at once. Ctrl-C always quits at once, and Q in the help only closes the help.
+- Y, in either case, answers yes. Any other key closes the question and does nothing else, even the one that asked, Ctrl-Y or Ctrl-Z. Resizing the terminal doesn't answer it, and nor does a paste, or a key that the terminal library doesn't know, such as the keypad's middle one.
 - The advice under the picture offers a key only if its move would be allowed.
 - A hint is free, and never includes a slip. It stays the same for as long as she follows it.
 - Par is the time of the route that the generator found. Up to one and a half times par earns three stars, and up to three times par earns two.

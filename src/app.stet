@@ -18,13 +18,32 @@ pub type Outcome =
   | hinted(List<Move>)  // The rest of a route, for as long as she follows it.
   | no_route_found
 
+// The ways to throw a game away.
+pub table Exit | words: Str {
+  quit         | "Quit"
+  start_over   | "Start over"
+  next_tower   | "Go to the next tower"
+}
+
 pub type App {
   pub readonly game: Game,
   pub readonly outcome: Outcome = :fine,
+  // What she's being asked about. The outcome waits behind it, and shows again if she plays on.
+  pub readonly question: Exit? = none,
+  pub readonly has_quit: Bool = false,
   pub is_showing_help: Bool = false,
 }
   // The news of a slip lasts only while the scene is as the slip left it.
   claim if @outcome is :slipped(_, _) { @game.is_thrown_off() }
+
+  // Only an answer can lose a game that's under way.
+  claim every method except [answer, leave] {
+    if (old @game).seconds > 0 and not (old @game).is_finished() {
+      @has_quit == old @has_quit
+        and identical(@game.ruin, (old @game).ruin)
+        and @game.seconds >= (old @game).seconds
+    }
+  }
 
 pub fn App.new(take ruin: Frozen<Ruin>) -> App { App { game: Game.new(ruin) } }
 
@@ -73,11 +92,29 @@ pub fn App.undo(edit self) {
   @outcome = if @game.undo() { :undone } else { :nothing_to_undo }
 }
 
-pub fn App.start_over(edit self) { self = App.new(@game.ruin) }
+// Leaves the game at once if there's nothing to lose, and otherwise asks first.
+pub fn App.ask_to_leave(edit self, exit: Exit) {
+  claim if (old @game).is_under_way() { identical(self, App { ..old self, question: exit }) }
 
-// The next seed is as good as a random one, and lets a series of towers be played again.
-pub fn App.next_tower(edit self) {
-  self = App.new(Frozen.of(ruin.generate(@game.ruin.seed +% 1)))
+  if @game.is_under_way() { @question = exit } else { @leave(exit) }
+}
+
+pub fn App.answer(edit self, is_yes: Bool) {
+  // Unless she was asked and says yes, the question goes and all else is as it was.
+  claim if not is_yes or old @question is none {
+    identical(self, App { ..old self, question: none })
+  }
+
+  if @question.take() is some(exit) and is_yes { @leave(exit) }
+}
+
+fn App.leave(edit self, exit: Exit) {
+  match exit {
+    :quit => @has_quit = true
+    :start_over => self = App.new(@game.ruin)
+    // The next seed is as good as a random one, and lets a series of towers be played again.
+    :next_tower => self = App.new(Frozen.of(ruin.generate(@game.ruin.seed +% 1)))
+  }
 }
 
 // Shows the next pose of a slip.

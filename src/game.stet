@@ -54,6 +54,9 @@ pub fn Game.is_finished(self) -> Bool {
   @scene.is_finished(@ruin.tower)
 }
 
+// Returns whether there's anything to lose by throwing this game away.
+pub fn Game.is_under_way(self) -> Bool { @seconds > 0 and not @is_finished() }
+
 // Says that the ladder isn't where it was before the last move.
 pub spec fn Game.has_ladder_moved(self) -> Bool {
   @earlier.last() is some(before) and before.ladder != @scene.ladder

@@ -118,8 +118,13 @@ pub fn ladder_line(state: App) -> List<Run> {
   }
 }
 
-// Says what came of the last key, or else what she might do next.
+// Asks any question, or says what came of the last key, or else what she might do next.
 pub fn message(state: App) -> List<Run> {
+  if state.question is some(exit) {
+    question = "{exit.words}, and lose this game? Y for yes, any other key to play on."
+    return [strong(question, :yellow)]
+  }
+
   if state.game.is_finished() { return [strong(verdict(state.game), :yellow)] }
   match state.outcome {
     :refused(reason) => [strong(reason.message, :yellow)]

@@ -26,20 +26,30 @@ pub fn show(edit state: App) {
   line([Run { text: key_line, style: Style { dim: true } }])
 
   if state.effect() is :falling(_, _) and ui.every("fall", pose_time) { state.tick() }
+  if state.question is not none { ui.intercept_keys(event => take_answer(edit state, event)) }
   for move in Move.all {
     if is_pressed(keys.key_for(move)) { state.play(move) }
   }
 
   if is_pressed(:char('u')) { state.undo() }
   if is_pressed(:char('h')) { state.hint() }
-  if is_pressed(:char('q')) { ui.quit() }
+  if is_pressed(:char('q')) { state.ask_to_leave(:quit) }
 
   // These two throw a game away, so they take Shift.
-  if ui.is_pressed(:char('R')) { state.start_over() }
-  if ui.is_pressed(:char('N')) { state.next_tower() }
+  if ui.is_pressed(:char('R')) { state.ask_to_leave(:start_over) }
+  if ui.is_pressed(:char('N')) { state.ask_to_leave(:next_tower) }
+  if state.has_quit { ui.quit() }
 
   if ui.is_pressed(:char('?')) { state.is_showing_help = true }
   if state.is_showing_help and help.show() { state.is_showing_help = false }
+}
+
+// Any key answers a question, and returns true so that it does nothing else. Ctrl-C is passed on.
+fn take_answer(edit state: App, event: tui.Event) -> Bool {
+  :key(key, mods) = event else return false
+  if key is :char('c') and mods is :ctrl { return false }
+  state.answer(key is :char('y') | :char('Y') and mods is :plain)
+  true
 }
 
 // The screen names letters in capitals, so those work too.

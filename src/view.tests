@@ -86,10 +86,14 @@ test "a slip with a wall behind the foot leaves the ladder leaning" {
   expect player.state.game.scene.stance is :climbing(3, _)
 }
 
+// The keys for a slip in tower 15.
+fn jolt_by_a_drop() -> Text {
+  "{right.repeat(13)}ddd {right.repeat(6)} {right}zddzzzddddz{right}{right} {up}{up}"
+}
+
 test "a slip with a drop behind the foot leaves the ladder leaning" {
   var player = Player.new(15)
-  _ = player.press(right.repeat(13) + "ddd " + right.repeat(6) + " ")
-  thrown = player.press("{right}zddzzzddddz{right}{right} " + up.repeat(2))
+  thrown = player.press(jolt_by_a_drop())
   expect thrown.contains("Time 1:40")
   expect ladder_row(thrown).starts_with("Holds to rung 1 of 5") and message_row(thrown) == jolted
   expect player.press(left + up).contains("Time 1:42")
@@ -159,7 +163,7 @@ test "the number that's previewed is the one that she gets" {
 test "only capital R and N throw the game away" {
   var player = Player.new(u64.max_value())
   expect player.press("zrn").contains("Time 0:01")
-  expect player.press("R").contains("Time 0:00") and player.state.game.ruin.seed == u64.max_value()
+  expect player.press("Ry").contains("Time 0:00") and player.state.game.ruin.seed == u64.max_value()
   expect player.press("N").contains("Tower 0")
 }
 
@@ -175,6 +179,23 @@ test "Q asks first, and any key but Y plays on" {
 
   _ = player.press("qy")
   expect player.session.has_quit()
+}
+
+test "resizing the terminal or pasting doesn't answer the question" {
+  var player = Player.new(2)
+  asking = player.press(right + "q")
+  player.session.resize((100, 30))
+  expect player.press("").contains(how_to_answer)
+  player.session.resize((80, 24))
+  player.session.send_event(:paste("y"))
+  expect player.press("") == asking and not player.session.has_quit()
+}
+
+test "a question leaves the number showing, and the news of a slip still stops a held key" {
+  var player = Player.new(15)
+  thrown = player.press(jolt_by_a_drop())
+  expect ladder_row(player.press("q")) == ladder_row(thrown)
+  expect player.press(left + up.repeat(5)) == thrown
 }
 
 test "starting over and moving on ask first, even when every move has been undone" {
