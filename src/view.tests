@@ -263,6 +263,13 @@ test "no key loses a game that's under way, but for Y just after she has been as
   }
 }
 
+test "a tower's number that's cut off doesn't pass for another tower's" {
+  var player = Player.new(u64.max_value())
+  expect player.press("").lines()[0].ends_with("Tower 1844674407370…")
+  player.session.resize((86, 24))
+  expect player.press("").lines()[0].ends_with("Tower 18446744073709551615")
+}
+
 test "a screen of any size can be drawn" {
   var player = Player.new(0)
   _ = player.reach_first_sandbag()
