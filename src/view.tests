@@ -270,6 +270,18 @@ test "a tower's number that's cut off doesn't pass for another tower's" {
   expect player.press("").lines()[0].ends_with("Tower 18446744073709551615")
 }
 
+test "at any width, the heading is whole or has an ellipsis in the last column" {
+  var player = Player.new(each(u64(2), u64.max_value()))
+  whole = status.heading(player.state.game).map(run => run.text).join("")
+  for columns in 1..=90 {
+    for rows in [4, 24] {
+      player.session.resize((columns, rows))
+      expected = if whole.size <= columns { whole } else { "{whole[..columns - 1]}…" }
+      expect player.press("").lines()[0] == expected
+    }
+  }
+}
+
 test "a screen of any size can be drawn" {
   var player = Player.new(0)
   _ = player.reach_first_sandbag()
