@@ -15,7 +15,7 @@ const key_line = "←→↑↓ move  ZX swing  WASD slide  Space set/lift  BG ba
 
 // This runs again after every key or timer, so the state is only changed inside a handler.
 pub fn show(edit state: App) {
-  line(status.heading(state.game))
+  ui.styled_text(status.heading(state.game), wraps: false)
   ui.canvas((edit frame) => {
     picture.draw(edit frame, state.game.ruin, state.game.scene, state.effect())
     if state.game.is_finished() { put_notice(edit frame, status.report(state.game)) }
