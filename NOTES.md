@@ -1,8 +1,7 @@
 # Notes
 
 ## Open questions about the spec
-- **Does undoing a slip give the time back?** Here it doesn't. Undo puts everything back but the clock, since a slip would otherwise cost nothing.
-- **What is "the highest rung" of a ladder that sticks up past its ledge?** Here only the rungs below the ledge count, since she steps off there. 0 means that not even the first will hold.
+- **Should the lines under the picture end in `…` too, when they don't fit?** Here only the heading does. They all fit in 80 columns, but on a narrower screen a hint's `→ 13 times` can be cut to `→ 1`.
 
 ## Rules that must always hold
 1. The ladder never passes through masonry, even partway through a swing.
@@ -20,6 +19,7 @@
 - It may rest on a block's top, but not touch its sides or its underside. It has no thickness: the second rail in the picture is only for show.
 - It keeps its angle when it's set down or picked up, and moves at most three blocks in a straight line, to the nearest place that fits. A level ladder only goes straight down to her feet.
 - It leans only on the corner of a ledge that's 2 to 9 blocks above its foot, with room for her on every rung. It won't lean on a bare wall or stand upright.
+- Only the rungs below the ledge count toward the number, since she steps off there. 0 means that not even the first will hold.
 - A foot that's exactly on the joint between two blocks is on the one that it would skid onto. A ladder that touches two ledges leans on the lower.
 - In the picture, a cell that has both a rung that holds and one that doesn't is red.
 - The ladder is laid flat only with a floor under each end, and then it always holds. She can't lift it while it's holding her up.
@@ -30,6 +30,7 @@
 - In a slip she falls straight down, and the ladder skids until it lies flat, jams or comes to the edge of its floor. Its sandbags stay where they were. She can carry on from there, if she can reach it.
 - A ladder that a slip doesn't move at all is said to jolt, and is still leaning like any other. One that moves, however little, no longer leans. It's said to have fallen only if it ends level, and otherwise to have slipped.
 - After any slip, ↑ and ↓ do nothing until she has tried another move, undone or asked for a hint, so a held key costs one minute only.
+- Undo doesn't give back a slip's minute, or any other time.
 - The game ends when she's under the HOME sign with the ladder, after the weathervane. The sandbags needn't come home, and nothing can be undone after that.
 - A game is under way when its clock is past 0:00 and it isn't finished. Q, Shift-R and Shift-N then ask first, in the message's line, and otherwise act at once. Ctrl-C always quits at once, and Q in the help only closes the help.
 - Y, in either case, answers yes. Any other key closes the question and does nothing else, even the one that asked, Ctrl-Y or Ctrl-Z. Resizing the terminal doesn't answer it, and nor does a paste, or a key that the terminal library doesn't know, such as the keypad's middle one.

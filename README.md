@@ -21,6 +21,8 @@ It's best at 80 by 24 or larger, in a font that has Braille characters.
 | Shift-R, Shift-N | Start over, or go to the next tower |
 | ?, Q | Help, quit |
 
+While a game is under way, Q, Shift-R and Shift-N ask first. Y goes ahead, and any other key plays on. Ctrl-C always quits at once.
+
 Tilt the ladder toward a ledge, and a dotted line shows where it would lean. The line under the picture says how high it will hold, as in `Holds to rung 3 of 7`. A steeper angle, a rougher floor and sandbags all raise that number. The angle also decides which patch of floor the foot lands on, and a sandbag stays behind when she climbs, so the steepest lean isn't always the best. A move takes a second, and a slip takes a minute.
 
 ## What's proved
@@ -30,16 +32,18 @@ These hold in any tower, after any moves and undos. They cover calls that return
 - **The ladder is the same length at every angle.**
 - **The highest rung is right.** The forces balance within the floor's grip on every rung up to that number, and on none between it and the ledge. She slips just when she steps above it, from either end, and it can't change while she's on the ladder. The weights and grips are the code's own, and a test compares them with a separate copy.
 - **That number is for the ladder where it really stands.** It uses the ladder's own angle, the floor under its foot, the sandbags in that block, and a ledge whose corner it meets to within 1/2210 of a block. Setting it down gives just what was previewed. That a lean is found when there is one is only tested, and the forces ignore anything else that the ladder touches.
-- **The line under the picture begins with that number,** whenever the ladder is leaning or would lean. The picture's digit is the number for the lean that it marks, and of the rungs below the ledge, just those up to the number that it's given get the safe color. Choosing that lean and number, and getting any of it onto the screen, are only tested. A ladder that's lying somewhere is said to hold only if it has a floor under each end.
+- **The line under the picture begins with that number,** whenever the ladder is leaning or would lean, even just after a slip. The picture's digit is the number for the lean that it marks, and of the rungs below the ledge, just those up to the number that it's given get the safe color. Choosing that lean and number, and getting any of it onto the screen, are only tested.
+- **A ladder that a slip doesn't move still leans just as it did,** and one that moves no longer leans. Of a ladder that's neither leaning nor carried, that line says that it holds only if it lies flat with a floor under each end, that it skids only if a slip has just moved it, and that it has fallen only if it's level. The message below, which says whether it jolted or slipped, is only tested.
 - **A sandbag, a rougher floor or a lower rung never causes a slip.**
 - **No sandbag appears or vanishes.** She starts with three, and each is in her hands or on a floor. One moves only when she drops it on the foot, from beside the foot or the ledge, or gathers it from beside her. She can always do those, unless she's on a rung. A slip moves none.
 - **She never stands in stone or on thin air.** She's on a floor, on a rung of the leaning ladder, or on the ladder laid flat with a floor under each end. A ladder that she carries is in her hands.
 - **Nothing jumps.** She walks a block or climbs a rung at a time, steps on or off the ladder only at its foot or its ledge, and falls straight down in a slip. The ladder moves three blocks at most as she lifts it or sets it down, and stays where she left it unless it slips. That she's allowed each step that she should be is only tested.
 - **She finishes only at home with the ladder in her hands,** after standing beside the weathervane in a move that hasn't been undone. Walking or climbing to it always counts, and coming home with the ladder then always finishes.
 - **A slip costs a minute, and undo puts back everything else** but the count of slips. Any move can be undone until the game is over. A move that's refused changes nothing.
+- **A game that's under way is lost only by a yes to the question.** Nothing else marks it as quit, changes its tower or puts its clock back, and asking and then saying no changes nothing. That the question is on the screen, that only Y says yes, that a yes goes ahead and that no other key but Ctrl-C ends the program are only tested.
 
 ## What's checked as it runs
 Each tower is played through to the finish, by the game's own moves and without a slip, before it's shown. That it has a floor at home, and room there for her and the ladder, is checked at the start of each game.
 
 ## What's only tested
-Besides what's named above: which key does what, which of several places the ladder is set down in, how far it skids, the hints, the advice, the rest of the screen, and that the generator finds a tower. The tests wander at random through real towers and jumbled yards and compare each scene with a model, read the digit and the rungs' colors back off the picture, and play a whole tower in the built program. A hint's search fetches sandbags that she has left about, but doesn't try every way to place them, so it could still miss a route.
+Besides what's named above: which key does what, which of several places the ladder is set down in, how far it skids, the hints, the advice, the rest of the screen, and that the generator finds a tower. The tests wander at random through real towers and jumbled yards and compare each scene with a model, read the digit and the rungs' colors back off the picture, answer the question with each key, read the heading at each width, and play a whole tower in the built program. A hint's search fetches sandbags that she has left about, but doesn't try every way to place them, so it could still miss a route.
