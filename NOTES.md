@@ -1,7 +1,8 @@
 # Notes
 
 ## Open questions about the spec
-- **Should the lines under the picture end in `…` too, when they don't fit?** Here only the heading does. They all fit in 80 columns, but on a narrower screen a hint's `→ 13 times` can be cut to `→ 1`.
+- **Should a hint at 0:00 be kept, if she leaves before her first move?** Here it isn't. That game isn't under way, so the tower next opens as a new, unhinted game, as it would after Shift-R. Once she moves, the hint is saved with the move.
+- **Does "however the program ends" include a power cut?** Here it doesn't. Each key is written before the screen shows it, but waiting for the disk as well would make held keys lag. So a power cut can lose what was played in the last moments.
 
 ## Rules that must always hold
 1. The ladder never passes through masonry, even partway through a swing.
@@ -13,6 +14,11 @@
 7. No sandbag appears or vanishes, and she never stands in stone or on thin air.
 8. What the screen says of the ladder is true of where it stands.
 9. Ctrl-C aside, no key loses a game that's under way unless the player has just been asked and has answered Y.
+10. However the program ends, even if it's killed, no move, undo or hint that the screen has shown in a game under way is lost, unless the run is unsaved. Being killed never damages the logbook.
+11. A resumed game is the one that was left: the same scene, clock, slips and hinted mark, and every undo back to the first move.
+12. A tower's best is always the best of its logged finishes.
+13. Whatever the logbook's files contain, the game never crashes, or opens a scene that legal moves couldn't reach. A damaged logbook is left untouched.
+14. Tests never touch the player's own logbook.
 
 ## Other rules
 - The ladder is 10 blocks long, with a rung at each block. It's held at one of 32 angles, by a rung or an end, two blocks above her feet.
@@ -32,10 +38,18 @@
 - After any slip, ↑ and ↓ do nothing until she has tried another move, undone or asked for a hint, so a held key costs one minute only.
 - Undo doesn't give back a slip's minute, or any other time.
 - The game ends when she's under the HOME sign with the ladder, after the weathervane. The sandbags needn't come home, and nothing can be undone after that.
-- A game is under way when its clock is past 0:00 and it isn't finished. Q, Shift-R and Shift-N then ask first, in the message's line, and otherwise act at once. Ctrl-C always quits at once, and Q in the help only closes the help.
+- A game is under way when its clock is past 0:00 and it isn't finished. Shift-R then asks first, in the message's line, and Y drops that tower's saved game. Q and Shift-N ask too, but only in an unsaved run. Otherwise all three act at once. Ctrl-C always quits at once, and Q in the help only closes the help.
 - Y, in either case, answers yes. Any other key closes the question and does nothing else, even the one that asked, Ctrl-Y or Ctrl-Z. Resizing the terminal doesn't answer it, and nor does a paste, or a key that the terminal library doesn't know, such as the keypad's middle one.
-- A heading that doesn't fit has `…` in the last column.
+- A heading, a message or a row of the logbook that doesn't fit has `…` in the last column. The ladder's line and the line of keys are just cut.
 - The advice under the picture offers a key only if its move would be allowed.
-- A hint is free, and never includes a slip. It stays the same for as long as she follows it.
+- A hint takes no time, and never includes a slip. It stays the same for as long as she follows it.
 - Par is the time of the route that the generator found. Up to one and a half times par earns three stars, and up to three times par earns two.
-- Nothing is saved. A tower's number always gives the same tower.
+- A game is hinted once H has shown a route in it, and undo and resuming don't clear that. It earns two stars at most, and its notice says `with hints`.
+- A tower's number always gives the same tower.
+- Each tower keeps its own game under way, and opening it in any way resumes that, with `She carries on where she left off.` A hint's route and a slip's news aren't kept. A finished tower next opens at 0:00.
+- With no number, the program opens the game under way that was played last, or else a random tower. Only a move or an undo counts as playing, and not a hint, a move that's refused or starting over.
+- A finish becomes the tower's best if it has none, or beats the old one: unhinted beats hinted, and otherwise the lower clock wins. A tie keeps the old. The notice adds `A new best!`, or else the best's time.
+- L opens the logbook's page, except from the help or a question. It lists each tower that has a best or a game under way, last played first, with the top row selected. ↑ and ↓ stop at the ends, and Enter opens that tower, even the one that's open already. Esc, L or Q closes the page, and leaves the game and its message as they were. No other key but Ctrl-C acts there, not even Ctrl-Z.
+- With 1,000 towers logged, starting and opening the page each take under a second. Held keys don't lag.
+- If the logbook is damaged, can't be read or written, or is held by another running copy, the rest of that run is unsaved, and its notices name no best. So is a run with neither XDG_STATE_HOME nor HOME.
+- `The logbook can't be used, so this game won't be saved.` shows when that's found, when a tower opens or starts over, and for L. It covers any other message but a question, until she tries a move, an undo or a hint.
