@@ -22,7 +22,7 @@ pub fn show(edit state: App) {
   })
 
   line(status.ladder_line(state))
-  line(status.message(state))
+  ui.styled_text(status.message(state), wraps: false)
   line([Run { text: key_line, style: Style { dim: true } }])
 
   if state.effect() is :falling(_, _) and ui.every("fall", pose_time) { state.tick() }

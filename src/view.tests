@@ -282,6 +282,25 @@ test "at any width, the heading is whole or has an ellipsis in the last column" 
   }
 }
 
+test "a hint's count that's cut off doesn't pass for another count" {
+  var player = Player.new(2, (20, 24))
+  expect message_row(player.press("h")) == "Hint: press → 13 ti…"
+}
+
+test "at any width, the message is whole or has an ellipsis, and the lines around it are just cut" {
+  var player = Player.new(2)
+  wide = player.press(each("", "h", "{right}R")).lines().map(row => row.char_list())
+  for columns in 1..=90 {
+    player.session.resize((columns, 24))
+    rows = player.press("").lines()
+    for row in 21..24 {
+      var expected = copy wide[row].first_items(columns)
+      if row == 22 and wide[row].size > columns { expected[columns - 1] = '…' }
+      expect rows[row] == expected.map(char => "{char}").join("").trim_end()
+    }
+  }
+}
+
 test "a screen of any size can be drawn" {
   var player = Player.new(0)
   _ = player.reach_first_sandbag()
