@@ -36,6 +36,9 @@ pub type App {
   // The news of a slip lasts only while the scene is as the slip left it.
   claim if @outcome is :slipped(_, _) { @game.is_thrown_off() }
 
+  // A route is never shown in a game that counts as unhinted.
+  claim if @outcome is :hinted(_) { @game.is_hinted }
+
   // Only an answer can lose a game that's under way.
   claim every method except [answer, leave] {
     if (old @game).seconds > 0 and not (old @game).is_finished() {
@@ -69,7 +72,8 @@ pub fn App.play(edit self, move: Move) {
 }
 
 pub fn App.hint(edit self) {
-  claim identical(@game, old @game)
+  claim @game.is_same_but_for_hints(old @game)
+  claim @game.is_hinted == ((old @game).is_hinted or @outcome is :hinted(_))
   claim @game.is_finished() or @outcome is :hinted(_) | :no_route_found
 
   // A search takes longer than a key takes to repeat, so one whose answer is showing isn't rerun.
@@ -80,6 +84,7 @@ pub fn App.hint(edit self) {
   if @game.is_finished() or @outcome is :hinted(_) | :no_route_found { return }
   moves = route.find(@game.ruin.tower, @game.scene)
   @outcome = if moves is some(found) { :hinted(found) } else { :no_route_found }
+  if moves is not none { @game.mark_hinted() }
 }
 
 pub fn App.undo(edit self) {

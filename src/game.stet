@@ -8,6 +8,8 @@ import ./tower { Spot }
 pub const seconds_per_move = 1
 pub const seconds_per_slip = 60
 
+pub type Stars = Int where 1 <= it <= 3
+
 pub type Game {
   pub readonly ruin: Frozen<Ruin>,
   pub readonly scene: Scene,
@@ -15,11 +17,17 @@ pub type Game {
   pub readonly earlier: List<Scene> = [],
   pub readonly seconds: Int = 0,
   pub readonly slips: Int = 0,
+  pub readonly is_hinted: Bool = false,
 }
   // Whatever she does or undoes, the scene is sound in the game's own tower.
   claim @scene.is_sound(@ruin.tower)
   claim every scene in @earlier { scene.is_sound(@ruin.tower) }
   claim is_vane_earned(@earlier + [@scene], @ruin.tower.vane)
+
+  // Nothing clears the mark of a hint.
+  claim every method {
+    if old @is_hinted { @is_hinted }
+  }
 
 // Says that no scene counts the weathervane, unless she's beside it there or in an earlier one.
 spec fn is_vane_earned(scenes: [Scene], vane: Spot) -> Bool {
@@ -32,6 +40,7 @@ spec fn is_vane_earned(scenes: [Scene], vane: Spot) -> Bool {
 
 pub fn Game.new(take ruin: Frozen<Ruin>) -> Game {
   claim result.seconds == 0 and result.slips == 0 and result.earlier.size == 0
+  claim not result.is_hinted
 
   Game { scene: Scene.new(ruin.tower), ruin }
 }
@@ -67,8 +76,32 @@ pub spec fn Game.is_thrown_off(self) -> Bool {
   @scene.stance is :empty_handed(_, lean) and (lean is none) == @has_ladder_moved()
 }
 
+pub spec fn Game.is_same_but_for_hints(self, other: Game) -> Bool {
+  identical(self, Game { ..other, is_hinted: @is_hinted })
+}
+
 // The time that the generator's own route takes.
 pub fn Game.par_seconds(self) -> Int { @ruin.route.size * seconds_per_move }
+
+// What she'd earn by finishing now.
+pub fn Game.stars(self) -> Stars {
+  claim if @is_hinted { result <= 2 }
+
+  over_par = @seconds - @par_seconds()
+  if 2 * over_par <= @par_seconds() and not @is_hinted {
+    3
+  } else if over_par <= 2 * @par_seconds() {
+    2
+  } else {
+    1
+  }
+}
+
+pub fn Game.mark_hinted(edit self) {
+  claim identical(self, Game { ..old self, is_hinted: true })
+
+  @is_hinted = true
+}
 
 pub fn Game.play(edit self, move: Move) -> Slip? {
   claim if fails { identical(self, old self) }

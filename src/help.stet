@@ -20,6 +20,12 @@ const controls = """
   Shift-R  start over           Shift-N  the next tower
   """
 
+const costs = """
+  A move takes a second, and a slip a minute. After a hint, a game earns
+  two stars at most, and any finish without hints beats it.
+  Esc closes this.
+  """
+
 const closing_keys: List<Key> = [:escape, :enter, :char(' '), :char('?'), :char('q'), :char('Q')]
 
 fn floor_samples() -> List<Run> {
@@ -41,7 +47,7 @@ pub fn show() -> Bool {
     ui.text(story)
     ui.styled_text(floor_samples())
     ui.text(controls)
-    ui.text("A move takes a second, and a slip a minute. Esc closes this.")
+    ui.text(costs)
     for key in closing_keys {
       if ui.is_pressed(key) { is_closed = true }
     }

@@ -162,20 +162,14 @@ fn verdict(game: Game) -> Text {
 
 // The lines of the notice that's put up over a finished game.
 pub fn report(game: Game) -> List<Text> {
-  over_par = game.seconds - game.par_seconds()
-  stars = if 2 * over_par <= game.par_seconds() {
-    3
-  } else if over_par <= 2 * game.par_seconds() {
-    2
-  } else {
-    1
-  }
-
-  [
+  var lines: List<Text> = [
     "The weathervane turns again",
-    "★ ".repeat(stars) + "☆ ".repeat(3 - stars),
+    "★ ".repeat(game.stars()) + "☆ ".repeat(3 - game.stars()),
     "{clock(game.seconds)}, against a par of {clock(game.par_seconds())}",
   ]
+
+  if game.is_hinted { lines.push("with hints") }
+  lines
 }
 
 fn advice(game: Game) -> Text {

@@ -349,14 +349,18 @@ test "the help fits the screen, and takes the keys until it's closed" {
   var player = Player.new(0)
   screen = player.press("?zh")
   expect screen.contains("Reach the weathervane, and then") and screen.contains("Esc closes this.")
+  expect screen.contains("After a hint") and screen.contains("two stars at most")
   expect not player.press("q").contains("Esc closes") and not player.session.has_quit()
   expect player.state.game.seconds == 0
 }
 
-test "a finished game gets fewer stars for a longer time" {
+test "a finished game gets fewer stars for a longer time, and two at most after a hint" {
+  set_time_limit(120s)
   var player = Player.new(0)
   route = copy player.state.game.ruin.route
   (wasted_pars, stars) = each((0, "★ ★ ★"), (1, "★ ★ ☆"), (3, "★ ☆ ☆"))
+  is_hinted = each(false, true)
+  if is_hinted { player.state.hint() }
   for _ in 0..wasted_pars * route.size {
     player.state.play(:walk_left)
     player.state.undo()
@@ -364,5 +368,14 @@ test "a finished game gets fewer stars for a longer time" {
 
   for move in route { player.state.play(move) }
   screen = player.press("")
-  expect screen.contains("The job is done") and screen.contains(stars)
+  expect screen.contains("The job is done") and screen.contains("with hints") == is_hinted
+  expect screen.contains(if is_hinted and wasted_pars == 0 { "★ ★ ☆" } else { stars })
+}
+
+test "undo doesn't clear the mark of a hint, but starting over does" {
+  var player = Player.new(2)
+  _ = player.press(right + "huu")
+  expect player.state.game.is_hinted
+  _ = player.press("Ry")
+  expect not player.state.game.is_hinted
 }
