@@ -10,6 +10,13 @@ pub const seconds_per_slip = 60
 
 pub type Stars = Int where 1 <= it <= 3
 
+// What counts as playing.
+pub type Step = move(Move) | undo
+
+// A game under way. It has no scene, so the only way to one is to play the steps again. `seconds`
+// lets the logbook show the clock without doing that.
+pub data SavedGame { steps: List<Step>, seconds: Int, is_hinted: Bool }
+
 pub type Game {
   pub readonly ruin: Frozen<Ruin>,
   pub readonly scene: Scene,
@@ -18,6 +25,7 @@ pub type Game {
   pub readonly seconds: Int = 0,
   pub readonly slips: Int = 0,
   pub readonly is_hinted: Bool = false,
+  pub readonly steps: List<Step> = [],
 }
   // Whatever she does or undoes, the scene is sound in the game's own tower.
   claim @scene.is_sound(@ruin.tower)
@@ -43,6 +51,25 @@ pub fn Game.new(take ruin: Frozen<Ruin>) -> Game {
   claim not result.is_hinted
 
   Game { scene: Scene.new(ruin.tower), ruin }
+}
+
+pub fn Game.saved(self) -> SavedGame {
+  SavedGame { steps: @steps, seconds: @seconds, is_hinted: @is_hinted }
+}
+
+// Returns none unless the steps can be played, and leave a game under way with the saved clock.
+pub fn Game.resume(take ruin: Frozen<Ruin>, saved: SavedGame) -> Game? {
+  var game = Game.new(ruin)
+  for step in saved.steps {
+    if game.is_finished() { return none }
+    match step {
+      :move(move) => _ = game.play(move) catch _ { return none }
+      :undo => if not game.undo() { return none }
+    }
+  }
+
+  if saved.is_hinted { game.mark_hinted() }
+  if game.is_under_way() and game.seconds == saved.seconds { game } else { none }
 }
 
 pub fn Game.is_finished(self) -> Bool {
@@ -130,6 +157,7 @@ pub fn Game.play(edit self, move: Move) -> Slip? {
   before = @scene
   slip = @scene.act(@ruin.tower, move)
   @earlier.push(before)
+  @steps.push(:move(move))
   @seconds += if slip is none { seconds_per_move } else { seconds_per_slip }
   if slip is not none { @slips += 1 }
   slip
@@ -142,5 +170,6 @@ pub fn Game.undo(edit self) -> Bool {
   claim @seconds == old @seconds and @slips == old @slips and identical(@ruin, old @ruin)
 
   @scene = @earlier.pop() else return false
+  @steps.push(:undo)
   true
 }

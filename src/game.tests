@@ -48,6 +48,42 @@ test "undoing her visit to the weathervane takes it back" {
   while game.undo() { expect not game.is_finished() }
 }
 
+test "a resumed game is the one that was saved, whatever she has done and undone" {
+  set_time_limit(120s)
+  seed = each(0..3)
+  var game = new_game(seed), rng = random.new(seed)
+  _ = climb_carelessly(edit game)
+  for turn in 0..200 {
+    expect Game.resume(game.ruin, game.saved()) == game
+    if turn == 100 { game.mark_hinted() }
+    if rng.chance(0.3) {
+      _ = game.undo()
+    } else {
+      _ = game.play(rng.choice(Move.all) else panic("there are moves")) catch _ { none }
+    }
+  }
+}
+
+test "steps that she couldn't have left a game with aren't resumed" {
+  ruin = new_game(2).ruin
+  route = ruin.route.map(move => Step.move(move))
+  right = Step.move(:walk_right)
+  impossible: List<(List<Step>, Int)> = [
+    ([], 0),
+    ([:undo, right], 1),
+    ([right, :move(:climb_up)], 1),
+    ([right, :move(:climb_up)], 2),
+    ([right, right, :undo], 1),
+    (route, route.size),
+    (route + [:undo], route.size),
+    (route + [right], route.size + 1),
+  ]
+
+  for (steps, seconds) in impossible {
+    expect Game.resume(ruin, SavedGame { steps, seconds, is_hinted: false }) is none
+  }
+}
+
 // Returns a point of the ladder in blocks, `rungs` up from its foot.
 fn along(ladder: Ladder, rungs: F64) -> (F64, F64) {
   (foot, top) = (ladder.foot(), ladder.top())
