@@ -15,7 +15,7 @@ pub type Step = move(Move) | undo
 
 // A game under way. It has no scene, so the only way to one is to play the steps again. `seconds`
 // lets the logbook show the clock without doing that.
-pub data SavedGame { steps: List<Step>, seconds: Int, is_hinted: Bool }
+pub data SavedGame { steps: List<Step>, seconds: Size, is_hinted: Bool }
 
 pub type Game {
   pub readonly ruin: Frozen<Ruin>,
