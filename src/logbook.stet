@@ -1,4 +1,5 @@
 // Each tower's game under way and best finish.
+import bytes { Bytes }
 import ./game { SavedGame, Stars, Step }
 
 pub data Finish { seconds: Size, is_hinted: Bool, stars: Stars }
@@ -15,6 +16,9 @@ pub type Event =
   | dropped
 
 pub data Change { tower: u64, event: Event }
+
+pub Logbook is Bytes { is_saved = true }
+pub Change is Bytes { is_saved = true }
 
 pub fn Finish.beats(self, other: Finish) -> Bool {
   if @is_hinted == other.is_hinted { @seconds < other.seconds } else { other.is_hinted }
