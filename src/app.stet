@@ -1,6 +1,8 @@
 // The game, and what the screen remembers about the last key.
 import ./game { Game }
+import ./keeper { Keeper }
 import ./ladder { Blocked }
+import ./logbook { Change, Logbook }
 import ./picture { Effect }
 import ./route
 import ./ruin { Ruin }
@@ -10,6 +12,7 @@ import ./tower { Spot }
 // What came of the last key.
 pub type Outcome =
   | fine
+  | resumed
   | refused(Refusal)
   | blocked(Spot)
   | slipped(Slip, Size)  // The number is how many of the slip's poses have been shown.
@@ -18,7 +21,7 @@ pub type Outcome =
   | hinted(List<Move>)  // The rest of a route, for as long as she follows it.
   | no_route_found
 
-// The ways to throw a game away.
+// The ways to leave a game.
 pub table Exit | words: Str {
   quit         | "Quit"
   start_over   | "Start over"
@@ -27,9 +30,12 @@ pub table Exit | words: Str {
 
 pub type App {
   pub readonly game: Game,
+  pub readonly keeper: Keeper,
   pub readonly outcome: Outcome = :fine,
   // What she's being asked about. The outcome waits behind it, and shows again if she plays on.
   pub readonly question: Exit? = none,
+  // Whether she's being told that the logbook can't be used. The outcome waits behind this too.
+  pub readonly is_warning: Bool = false,
   pub readonly has_quit: Bool = false,
   pub is_showing_help: Bool = false,
 }
@@ -48,12 +54,31 @@ pub type App {
     }
   }
 
-pub fn App.new(take ruin: Frozen<Ruin>) -> App { App { game: Game.new(ruin) } }
+// With no logbook, the run is unsaved.
+pub fn App.new(take ruin: Frozen<Ruin>, take logbook: Logbook?) -> App {
+  open(ruin, Keeper.new(logbook))
+}
+
+fn open(take ruin: Frozen<Ruin>, take keeper: Keeper) -> App {
+  game = keeper.open(ruin)
+  outcome: Outcome = if game.is_under_way() { :resumed } else { :fine }
+  App { is_warning: not keeper.is_saving(), game, keeper, outcome }
+}
+
+// These have to be written before the screen is next drawn.
+pub fn App.take_unwritten(edit self) -> List<Change> { @keeper.take_unwritten() }
+
+pub fn App.stop_saving(edit self) {
+  @keeper.give_up()
+  @is_warning = true
+}
 
 pub fn App.play(edit self, move: Move) {
   // A climbing key that's held down repeats after a slip, and mustn't wipe out the news of it.
   is_stray = @outcome is :slipped(_, _) and move is :climb_up | :climb_down
-  if is_stray or @game.is_finished() { return }
+  if is_stray { return }
+  @is_warning = false
+  if @game.is_finished() { return }
 
   slip = @game.play(move) catch e {
     @outcome = match e {
@@ -64,6 +89,7 @@ pub fn App.play(edit self, move: Move) {
     return
   }
 
+  @keeper.log_step(@game, :move(move))
   @outcome = match (slip, @outcome) {
     (some(fall), _) => :slipped(fall, 0)
     (none, :hinted(moves)) if moves.first() == move => :hinted(copy moves[1..])
@@ -81,10 +107,13 @@ pub fn App.hint(edit self) {
     route.find never called and @outcome == old @outcome
   }
 
+  @is_warning = false
   if @game.is_finished() or @outcome is :hinted(_) | :no_route_found { return }
   moves = route.find(@game.ruin.tower, @game.scene)
   @outcome = if moves is some(found) { :hinted(found) } else { :no_route_found }
-  if moves is not none { @game.mark_hinted() }
+  if moves is none { return }
+  @game.mark_hinted()
+  if @game.is_under_way() { @keeper.log(@game, :hinted) }
 }
 
 pub fn App.undo(edit self) {
@@ -93,15 +122,20 @@ pub fn App.undo(edit self) {
     (old @game).earlier == @game.earlier + [@game.scene] and @outcome is :undone
   }
 
+  @is_warning = false
   if @game.is_finished() { return }
   @outcome = if @game.undo() { :undone } else { :nothing_to_undo }
+  if @outcome is :undone { @keeper.log_step(@game, :undo) }
 }
 
 // Leaves the game at once if there's nothing to lose, and otherwise asks first.
 pub fn App.ask_to_leave(edit self, exit: Exit) {
-  claim if (old @game).is_under_way() { identical(self, App { ..old self, question: exit }) }
+  claim if (old @game).is_under_way() and (exit is :start_over or old @keeper.logbook is none) {
+    identical(self, App { ..old self, question: exit })
+  }
 
-  if @game.is_under_way() { @question = exit } else { @leave(exit) }
+  is_kept = @keeper.is_saving() and exit is not :start_over
+  if @game.is_under_way() and not is_kept { @question = exit } else { @leave(exit) }
 }
 
 pub fn App.answer(edit self, is_yes: Bool) {
@@ -116,9 +150,12 @@ pub fn App.answer(edit self, is_yes: Bool) {
 fn App.leave(edit self, exit: Exit) {
   match exit {
     :quit => @has_quit = true
-    :start_over => self = App.new(@game.ruin)
+    :start_over => {
+      if @game.is_under_way() { @keeper.log(@game, :dropped) }
+      self = open(@game.ruin, @keeper)
+    }
     // The next seed is as good as a random one, and lets a series of towers be played again.
-    :next_tower => self = App.new(Frozen.of(ruin.generate(@game.ruin.seed +% 1)))
+    :next_tower => self = open(Frozen.of(ruin.generate(@game.ruin.seed +% 1)), @keeper)
   }
 }
 

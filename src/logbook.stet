@@ -68,7 +68,7 @@ pub fn Logbook.apply(edit self, change: Change) {
 // Moves the tower's entry to the end, or starts one there.
 fn Logbook.make_latest(edit self, tower: u64) {
   if @entries.position(tower) == @entries.size - 1 { return }
-  entry = @entries.get(tower) else Entry {}
+  entry = copy @entries.get(tower) else Entry {}
   @entries.retain((other, _) => other != tower)
   @entries[tower] = entry
 }

@@ -4,9 +4,12 @@
 import cli
 import io
 import screen_io { ScreenIo }
+import settings
 import terminal
 import extra/term_ui as ui
 import ./app { App }
+import ./logbook { Logbook }
+import ./logbook_file { LogbookFile }
 import ./ruin
 import ./view
 
@@ -23,13 +26,39 @@ const random_towers = 100_000
 // How long the program has to finish after a signal such as SIGTERM.
 const time_to_stop = 5s
 
+// `file` is none if the logbook couldn't be opened.
+type State { app: App, file: LogbookFile? }
+
+// Returns none if it's damaged, can't be read or written, or is held by another copy.
+fn open_logbook() -> (io.Lock, LogbookFile, Logbook)? {
+  {
+    folder = try (settings.path("XDG_STATE_HOME/one-long-ladder")
+      else settings.path("HOME/.local/state/one-long-ladder"))
+    lock = logbook_file.lock(folder)
+    (file, logbook) = logbook_file.open(folder)
+    some((lock, file, logbook))
+  } catch _ {
+    none
+  }
+}
+
+fn State.save(edit self) {
+  edit file = @file else return
+  for change in @app.take_unwritten() {
+    file.add(change) catch _ { return @app.stop_saving() }
+  }
+}
+
 // Takes over the terminal, runs the view until it ends, and then puts the terminal back.
-fn run_on_screen(edit app: App) -> ui.Ending {
+fn run_on_screen(edit state: State) -> ui.Ending {
   (ending, received) = terminal.full_screen(time_to_stop, screen => with ScreenIo = screen.io() {
     ui.run(
-      edit app,
+      edit state,
       ui.Options { uses_mouse: false },
-      (edit draft, edit provider) => with ui.View = edit provider { view.show(edit draft) },
+      (edit draft, edit provider) => with ui.View = edit provider {
+        view.show(edit draft.app)
+        draft.save()  // Nothing is painted until this has returned.
+      },
     )
   })
 
@@ -38,12 +67,22 @@ fn run_on_screen(edit app: App) -> ui.Ending {
   ending
 }
 
-fn main() -> u8 {
+pub fn main() -> u8 {
   options = cli.read<Options>("one-long-ladder") catch e { return cli.report(e) }
-  seed = options.tower else u64(Random.below(random_towers))
-  var app = App.new(Frozen.of(ruin.generate(seed)))
-  ending = run_on_screen(edit app) catch e {
+  (_lock, file, logbook) = match take open_logbook() {
+    some((lock, file, logbook)) => (some(lock), some(file), some(logbook))
+    none => (none, none, none)
+  }
+
+  seed = options.tower else logbook?.latest_under_way() else u64(Random.below(random_towers))
+  var state = State { app: App.new(Frozen.of(ruin.generate(seed)), logbook), file }
+  ending = run_on_screen(edit state) catch e {
     return io.report(1, "one-long-ladder: can't use the terminal: {e}")
+  }
+
+  // Every change is in the file already, so nothing is lost if this fails.
+  if state.app.keeper.is_saving() and edit state.file is some(used) {
+    used.compact() catch _ {}
   }
 
   match ending {

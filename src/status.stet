@@ -125,6 +125,10 @@ pub fn message(state: App) -> List<Run> {
     return [strong(question, :yellow)]
   }
 
+  if state.is_warning {
+    return [strong("The logbook can't be used, so this game won't be saved.", :yellow)]
+  }
+
   if state.game.is_finished() { return [strong(verdict(state.game), :yellow)] }
   match state.outcome {
     :refused(reason) => [strong(reason.message, :yellow)]
@@ -140,6 +144,7 @@ pub fn message(state: App) -> List<Run> {
     :slipped(_, _) => [
       strong("The ladder slips! That cost a minute. Press U to undo.", danger_color),
     ]
+    :resumed => [plain("She carries on where she left off.")]
     :undone => [plain("Undone. The clock doesn't go back.")]
     :nothing_to_undo => [plain("There's nothing to undo.")]
     :hinted(moves) => [strong("Hint: press {keys.describe(moves)}.", :cyan)]

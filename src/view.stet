@@ -35,7 +35,7 @@ pub fn show(edit state: App) {
   if is_pressed(:char('h')) { state.hint() }
   if is_pressed(:char('q')) { state.ask_to_leave(:quit) }
 
-  // These two throw a game away, so they take Shift.
+  // These two leave the game, so they take Shift.
   if ui.is_pressed(:char('R')) { state.ask_to_leave(:start_over) }
   if ui.is_pressed(:char('N')) { state.ask_to_leave(:next_tower) }
   if state.has_quit { ui.quit() }

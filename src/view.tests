@@ -1,11 +1,14 @@
 // A Session runs the view with no terminal.
+import ./logbook { Logbook }
 import ./ruin
 
 type Player { state: App, session: ui.Session }
 
-fn Player.new(seed: u64, size: (Int, Int) = (80, 24)) -> Player {
-  Player { state: App.new(Frozen.of(ruin.generate(seed))), session: ui.Session.new(size) }
+fn Player.new(seed: u64, size: (Int, Int) = (80, 24), logbook: Logbook? = Logbook.new()) -> Player {
+  Player { state: App.new(Frozen.of(ruin.generate(seed)), logbook), session: ui.Session.new(size) }
 }
+
+fn Player.unsaved(seed: u64) -> Player { Player.new(seed, logbook: none) }
 
 // Returns the text on the screen after these keys are typed.
 fn Player.press(edit self, typed: Str) -> Text {
@@ -169,8 +172,8 @@ test "only capital R and N throw the game away" {
 
 const how_to_answer = "and lose this game? Y for yes, any other key to play on."
 
-test "Q asks first, and any key but Y plays on" {
-  var player = Player.new(2)
+test "in an unsaved run, Q asks first, and any key but Y plays on" {
+  var player = Player.unsaved(2)
   hinted = player.press(right.repeat(5) + "h")
   expect hinted.contains("Time 0:05") and message_row(hinted).starts_with("Hint: press ")
   expect message_row(player.press("q")) == "Quit, {how_to_answer}"
@@ -182,7 +185,7 @@ test "Q asks first, and any key but Y plays on" {
 }
 
 test "resizing the terminal or pasting doesn't answer the question" {
-  var player = Player.new(2)
+  var player = Player.unsaved(2)
   asking = player.press(right + "q")
   player.session.resize((100, 30))
   expect player.press("").contains(how_to_answer)
@@ -192,14 +195,14 @@ test "resizing the terminal or pasting doesn't answer the question" {
 }
 
 test "a question leaves the number showing, and the news of a slip still stops a held key" {
-  var player = Player.new(15)
+  var player = Player.unsaved(15)
   thrown = player.press(jolt_by_a_drop())
   expect ladder_row(player.press("q")) == ladder_row(thrown)
   expect player.press(left + up.repeat(5)) == thrown
 }
 
-test "starting over and moving on ask first, even when every move has been undone" {
-  var player = Player.new(2)
+test "unsaved, starting over and moving on ask first, even when every move has been undone" {
+  var player = Player.unsaved(2)
   first = player.press("")
   expect message_row(player.press(right.repeat(5) + "R")) == "Start over, {how_to_answer}"
   expect player.press("y") == first
@@ -241,9 +244,9 @@ fn keyboard() -> List<Key> {
   found
 }
 
-test "no key loses a game that's under way, but for Y just after she has been asked" {
+test "no key loses an unsaved game that's under way, but for Y just after she has been asked" {
   set_time_limit(120s)
-  var start = Player.new(2)
+  var start = Player.unsaved(2)
   playing = start.press(right.repeat(5) + "h")
   typed = each("", "?", "?q", "q", "Q", "R", "N", "qq", "Rz")
   for key in keyboard() {
@@ -261,6 +264,42 @@ test "no key loses a game that's under way, but for Y just after she has been as
       if is_asked and not is_yes { expect screen == playing }
     }
   }
+}
+
+test "no key loses a saved game, but for Y just after Shift-R has asked" {
+  set_time_limit(120s)
+  var start = Player.new(2)
+  _ = start.press(right.repeat(5))
+  typed = each("", "R")
+  for key in keyboard() {
+    var player = Player { state: start.state, session: ui.Session.new((80, 24)) }
+    _ = player.press(typed)
+    player.session.send_event(:key(key, :plain))
+    expect player.press("").contains(how_to_answer) == (typed == "" and key == :char('R'))
+
+    saved = player.state.keeper.logbook?.game(2)
+    is_kept = saved is some(game) and game.steps.first_items(5) == start.state.game.steps
+    expect is_kept != (typed == "R" and key is :char('y') | :char('Y'))
+  }
+}
+
+const unusable = "The logbook can't be used, so this game won't be saved."
+
+test "an unsaved run says so whenever a tower opens" {
+  var player = Player.unsaved(2)
+  expect message_row(player.press("")) == unusable
+  expect message_row(player.press(right)) != unusable
+  expect message_row(player.press(each("Ny", "Ry"))) == unusable
+}
+
+test "a saved game that legal moves couldn't reach is damage, and nothing more is written" {
+  var forged = Logbook.new()
+  forged.apply(logbook.Change { tower: 3, event: :played(:move(:climb_up), 1, false) })
+  var player = Player.new(2, logbook: forged)
+  opened = player.press("N")
+  expect opened.contains("Time 0:00") and message_row(opened) == unusable
+  expect message_row(player.press(right + "q")) == "Quit, {how_to_answer}"
+  expect player.state.take_unwritten() == []
 }
 
 test "a tower's number that's cut off doesn't pass for another tower's" {

@@ -1,0 +1,147 @@
+// These tests start whole copies of the program, on a simulated machine with no logbook at first.
+import io
+import extra/tui
+import server/scenarios { HostProcess, becomes_true, main_host, start_command }
+import ./keys
+import ./main
+import ./ruin
+
+const on_machine: [Str] = ["XDG_STATE_HOME=state", "HOME=home"]
+const logbook_path = "state/one-long-ladder/logbook"
+
+const up = "\x1b[A"
+const right = "\x1b[C"
+
+const carries_on = "She carries on where she left off."
+const unusable = "The logbook can't be used, so this game won't be saved."
+const quit_question = "Quit, and lose this game? Y for yes, any other key to play on."
+
+fn screen(game: HostProcess) -> Text {
+  var pane = tui.Pane.new(80, 24, 0)
+  _ = pane.push(game.terminal_output().bytes)
+  pane.frame(0).text()
+}
+
+// Types the keys, waits for the screen to show the text, and returns the screen.
+fn press(game: HostProcess, typed: Str, expected: Str) -> ignorable Text {
+  game.type_text(typed)
+  _ = becomes_true(1s, () => screen(game).contains(expected))
+  shown = screen(game)
+  expect shown.contains(expected)
+  shown
+}
+
+fn start(tower: Str, expected: Str) -> HostProcess {
+  game = start_command(tower, has_terminal: true)
+  press(game, "", expected)
+  game
+}
+
+fn quit(game: HostProcess, typed: Str = "q") {
+  game.type_text(typed)
+  expect game.wait_for_exit(1s) == 0
+}
+
+fn kill(game: HostProcess) {
+  game.signal(:kill)
+  expect game.wait_for_exit(1s) is not none
+}
+
+// Returns the keys that the hints give from the start.
+fn route_of(tower: u64) -> Text {
+  ruin.generate(tower).route
+    .map(move => match keys.key_for(move) {
+      :up => up
+      :down => "\x1b[B"
+      :right => right
+      :left => "\x1b[D"
+      :char(letter) => "{letter}"
+      else => panic("no move has any other key")
+    })
+    .join("")
+}
+
+test "a game is resumed after a slip, with every undo" with scenarios {
+  set_time_limit(120s)
+  scenarios.run(main.main, autostart: false, settings: on_machine, () => {
+    first = start("4", "Time 0:00")
+    first.type_text(right.repeat(13) + "ddd " + right.repeat(6) + " " + right.repeat(4))
+    thrown = press(first, "zzdddzdzdd{right}z{right}zd{right} " + up.repeat(3), "jolts")
+    expect thrown.contains("Time 1:47")
+    quit(first)
+
+    game = start("", carries_on)
+    expect ["Tower 4", "Time 1:47", "Holds to rung 2 of 7"].all(text => screen(game).contains(text))
+    press(game, up, "She's on rung 1.")
+    expect press(game, "uu", "Undone").contains("Time 1:48")
+  })
+}
+
+test "a game that's killed after a hint is resumed, and is still hinted" with scenarios {
+  set_time_limit(120s)
+  scenarios.run(main.main, autostart: false, settings: on_machine, () => {
+    first = start("2", "Time 0:00")
+    left = press(first, right.repeat(5) + "hu", "Undone")
+    kill(first)
+
+    game = start("2", carries_on)
+    expect screen(game).lines()[..22] == left.lines()[..22] and left.contains("Time 0:05")
+    press(game, "uuuu", "Undone")
+    finished = press(game, route_of(2), "Home in 8:47")
+    expect finished.contains("★ ★ ☆") and finished.contains("with hints")
+    quit(game)
+
+    expect not screen(start("2", "Time 0:00")).contains(carries_on)
+  })
+}
+
+test "a second copy is unsaved, and leaves the first one's game alone" with scenarios {
+  scenarios.run(main.main, autostart: false, settings: on_machine, () => {
+    first = start("2", "Time 0:00")
+    press(first, right.repeat(5), "Time 0:05")
+    second = start("2", unusable)
+    expect screen(second).contains("Time 0:00")
+    press(second, right + "q", quit_question)
+    quit(second, "y")
+    quit(first)
+    _ = start("2", "Time 0:05")
+  })
+}
+
+test "a damaged logbook is left untouched, and removing the folder starts afresh" with scenarios {
+  scenarios.run(main.main, autostart: false, settings: on_machine, () => {
+    quit(start("2", "Time 0:00"), right.repeat(5) + "q")
+    expect main_host().run_function(() => io.list_names("state/one-long-ladder")) == ["logbook"]
+    scenarios.write_file(logbook_path, "rubbish")
+
+    game = start("2", unusable)
+    expect screen(game).contains("Time 0:00")
+    expect not press(game, right, "Time 0:01").contains(unusable)
+    quit(game, "qy")
+    expect scenarios.read_file(logbook_path) == "rubbish"
+
+    main_host().run_function(() => io.remove_tree("state/one-long-ladder"))
+    quit(start("2", "Time 0:00"), right + "q")
+    _ = start("2", "Time 0:01")
+  })
+}
+
+test "once a write fails, she's told at once, and the rest of the run is unsaved" with scenarios {
+  scenarios.run(main.main, autostart: false, settings: on_machine, () => {
+    game = start("2", "Time 0:00")
+    press(game, right, "Time 0:01")
+    main_host().edit_disk((edit disk) => disk.failing_changes = [0])
+    expect press(game, right, "Time 0:02").contains(unusable)
+    press(game, right + "q", quit_question)
+    quit(game, "y")
+    _ = start("2", "Time 0:01")
+  })
+}
+
+test "with no XDG_STATE_HOME, the logbook is under HOME" with scenarios {
+  settings: List<Str> = each(["HOME=home"], ["HOME=home", "XDG_STATE_HOME="])
+  scenarios.run(main.main, autostart: false, settings: settings, () => {
+    quit(start("2", "Time 0:00"), right + "q")
+    expect scenarios.read_file("home/.local/state/one-long-ladder/logbook") is not none
+  })
+}
