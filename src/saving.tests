@@ -145,3 +145,44 @@ test "with no XDG_STATE_HOME, the logbook is under HOME" with scenarios {
     expect scenarios.read_file("home/.local/state/one-long-ladder/logbook") is not none
   })
 }
+
+// Returns the seconds on the clock, or none if nothing has been drawn.
+fn seconds_on(shown: Str) -> Int? {
+  (_, some(rest)) = shown.cut_text("Time 0:") else return none
+  rest.first_bytes(2).to_int()
+}
+
+test "whatever fails, no move that was shown as saved is lost, and nothing's damaged"
+    with scenarios {
+  set_time_limit(300s)
+  scenarios.run(main.main, autostart: false, settings: on_machine, () => {
+    var shown = 0
+
+    // A power cut may lose the last moves, so it has a test of its own.
+    simulate(except: [:power_loss], () => {
+      game = start_command("99", has_terminal: true)
+      for seconds, typed in [right, right, right, "q"] {
+        is_drawn = becomes_true(10s, () => seconds_on(screen(game)) == seconds)
+        if not is_drawn or screen(game).contains(unusable) { break }
+        shown = seconds
+        game.type_text(typed)
+      }
+
+      scenarios.wait(1s)
+      kill(game)
+    })
+
+    resumed = screen(start("99", "Time"))
+    expect not resumed.contains(unusable)
+    expect seconds_on(resumed) is some(seconds) and shown <= seconds <= shown + 1
+  })
+}
+
+test "a power cut loses nothing from an earlier run that was quit" with scenarios {
+  scenarios.run(main.main, autostart: false, settings: on_machine, () => {
+    quit(start("99", "Time 0:00"), right + "q")
+    press(start("99", "Time 0:01"), right.repeat(2), "Time 0:03")
+    scenarios.power_loss()
+    expect seconds_on(screen(start("99", carries_on))) is some(1..=3)
+  })
+}
