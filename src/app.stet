@@ -20,6 +20,7 @@ pub type Outcome =
   | nothing_to_undo
   | hinted(List<Move>)  // The rest of a route, for as long as she follows it.
   | no_route_found
+  | new_best
 
 // The ways to leave a game.
 pub table Exit | words: Str {
@@ -89,12 +90,14 @@ pub fn App.play(edit self, move: Move) {
     return
   }
 
-  @keeper.log_step(@game, :move(move))
   @outcome = match (slip, @outcome) {
     (some(fall), _) => :slipped(fall, 0)
+    _ if @keeper.is_new_best(@game) => :new_best
     (none, :hinted(moves)) if moves.first() == move => :hinted(copy moves[1..])
     else => :fine
   }
+
+  @keeper.log_step(@game, :move(move))
 }
 
 pub fn App.hint(edit self) {

@@ -24,6 +24,12 @@ pub fn Keeper.open(edit self, take ruin: Frozen<Ruin>) -> Game {
   Game.new(ruin)
 }
 
+// Call this before the game's last step is logged.
+pub fn Keeper.is_new_best(self, game: Game) -> Bool {
+  logbook = @logbook else return false
+  game.is_finished() and logbook.is_new_best(game.ruin.seed, finish_of(game))
+}
+
 // Call this when the step has been made.
 pub fn Keeper.log_step(edit self, game: Game, step: Step) {
   @log(

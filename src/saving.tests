@@ -61,19 +61,39 @@ fn route_of(tower: u64) -> Text {
     .join("")
 }
 
+// The keys for tower 4, as far as the last rung that holds.
+fn to_second_rung() -> Text {
+  "{right.repeat(13)}ddd {right.repeat(6)} {right.repeat(4)}"
+    + "zzdddzdzdd{right}z{right}zd{right} {up}{up}"
+}
+
 test "a game is resumed after a slip, with every undo" with scenarios {
   set_time_limit(120s)
   scenarios.run(main.main, autostart: false, settings: on_machine, () => {
     first = start("4", "Time 0:00")
-    first.type_text(right.repeat(13) + "ddd " + right.repeat(6) + " " + right.repeat(4))
-    thrown = press(first, "zzdddzdzdd{right}z{right}zd{right} " + up.repeat(3), "jolts")
-    expect thrown.contains("Time 1:47")
+    home = screen(first)
+    on_rung = press(first, to_second_rung(), "She's on rung 2")
+    expect press(first, up, "jolts").contains("Time 1:47")
     quit(first)
 
     game = start("", carries_on)
     expect ["Tower 4", "Time 1:47", "Holds to rung 2 of 7"].all(text => screen(game).contains(text))
-    press(game, up, "She's on rung 1.")
-    expect press(game, "uu", "Undone").contains("Time 1:48")
+
+    // The message doesn't say where she is after an undo, so this compares the picture.
+    expect press(game, "u", "Undone").lines()[1..22] == on_rung.lines()[1..22]
+    game.type_text("u".repeat(47))
+    scenarios.wait(1s)
+    expect screen(game).lines()[1..22] == home.lines()[1..22] and screen(game).contains("Undone")
+    press(game, "u", "There's nothing to undo.")
+    finished = press(game, route_of(4), "Home in 9:14, with 1 slip!")
+    expect finished.contains("★ ★ ★") and finished.contains("A new best!")
+  })
+}
+
+test "a resumed game has no news of a slip, so she can climb at once" with scenarios {
+  scenarios.run(main.main, autostart: false, settings: on_machine, () => {
+    quit(start("4", "Time 0:00"), to_second_rung() + up + "q")
+    press(start("4", carries_on), up, "She's on rung 1.")
   })
 }
 

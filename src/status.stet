@@ -151,7 +151,7 @@ pub fn message(state: App) -> List<Run> {
     :no_route_found => [
       strong("No way on was found from here. U undoes, and Shift-R starts over.", :cyan),
     ]
-    :fine => [plain(advice(state.game))]
+    :fine | :new_best => [plain(advice(state.game))]
   }
 }
 
@@ -166,7 +166,8 @@ fn verdict(game: Game) -> Text {
 }
 
 // The lines of the notice that's put up over a finished game.
-pub fn report(game: Game) -> List<Text> {
+pub fn report(state: App) -> List<Text> {
+  game = state.game
   var lines: List<Text> = [
     "The weathervane turns again",
     "★ ".repeat(game.stars()) + "☆ ".repeat(3 - game.stars()),
@@ -174,6 +175,12 @@ pub fn report(game: Game) -> List<Text> {
   ]
 
   if game.is_hinted { lines.push("with hints") }
+  if state.keeper.logbook?.best(game.ruin.seed) is some(best) {
+    lines.push(
+      if state.outcome is :new_best { "A new best!" } else { "Best {clock(best.seconds)}" }
+    )
+  }
+
   lines
 }
 

@@ -18,7 +18,7 @@ pub fn show(edit state: App) {
   ui.styled_text(status.heading(state.game), wraps: false)
   ui.canvas((edit frame) => {
     picture.draw(edit frame, state.game.ruin, state.game.scene, state.effect())
-    if state.game.is_finished() { put_notice(edit frame, status.report(state.game)) }
+    if state.game.is_finished() { put_notice(edit frame, status.report(state)) }
   })
 
   line(status.ladder_line(state))

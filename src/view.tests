@@ -27,6 +27,12 @@ fn Player.reach_first_sandbag(edit self) -> Text {
   @make(route[..route.find(:drop_bag) else panic("it needs no sandbag")])
 }
 
+// Plays the route from the start without drawing each move, and returns the last screen.
+fn Player.finish(edit self) -> Text {
+  for move in copy @state.game.ruin.route { @state.play(move) }
+  @press("")
+}
+
 const up = "\x1b[A"
 const down = "\x1b[B"
 const right = "\x1b[C"
@@ -417,4 +423,40 @@ test "undo doesn't clear the mark of a hint, but starting over does" {
   expect player.state.game.is_hinted
   _ = player.press("Ry")
   expect not player.state.game.is_hinted
+}
+
+test "a finish is the best if it's the first, the first without hints, or quicker" {
+  set_time_limit(120s)
+  var player = Player.new(4)
+  games: List<(Text, Text, Text, List<Text>)> = [
+    ("h", "7:27", "★ ★ ☆", ["with hints", "A new best!"]),
+    (right + "u", "7:28", "★ ★ ★", ["A new best!"]),
+    (right + "u", "7:28", "★ ★ ★", ["Best 7:28"]),
+    ("h", "7:27", "★ ★ ☆", ["with hints", "Best 7:28"]),
+    ("", "7:27", "★ ★ ★", ["A new best!"]),
+  ]
+
+  for (typed, time, stars, news) in games {
+    _ = player.press(typed)
+    screen = player.finish()
+    expect screen.contains("Home in {time}") and screen.contains(stars)
+    for line in ["with hints", "A new best!", "Best 7:28"] {
+      expect screen.contains(line) == news.has(line)
+    }
+
+    expect player.press("R").contains("Time 0:00")
+  }
+}
+
+test "in an unsaved run the notice names no best, even if only the last write failed" {
+  var player = if each(false, true) { Player.new(4) } else { Player.unsaved(4) }
+  _ = player.finish()
+  if player.state.keeper.is_saving() {
+    player.state.stop_saving()
+    expect message_row(player.press("")) == unusable
+  }
+
+  screen = player.press("u")
+  expect screen.contains("★ ★ ★") and not screen.lower_ascii().contains("best")
+  expect message_row(screen).starts_with("Home in 7:27")
 }
