@@ -40,7 +40,7 @@
 - The game ends when she's under the HOME sign with the ladder, after the weathervane. The sandbags needn't come home, and nothing can be undone after that.
 - A game is under way when its clock is past 0:00 and it isn't finished. Shift-R then asks first, in the message's line, and Y drops that tower's saved game. Q and Shift-N ask too, but only in an unsaved run. Otherwise all three act at once. Ctrl-C always quits at once, and Q in the help only closes the help.
 - Y, in either case, answers yes. Any other key closes the question and does nothing else, even the one that asked, Ctrl-Y or Ctrl-Z. Resizing the terminal doesn't answer it, and nor does a paste, or a key that the terminal library doesn't know, such as the keypad's middle one.
-- A heading, a message or a row of the logbook that doesn't fit has `…` in the last column. The ladder's line and the line of keys are just cut.
+- A heading or a message that doesn't fit has `…` in the last column, and a row of the logbook ends in one too. The ladder's line and the line of keys are just cut.
 - The advice under the picture offers a key only if its move would be allowed.
 - A hint takes no time, and never includes a slip. It stays the same for as long as she follows it.
 - Par is the time of the route that the generator found. Up to one and a half times par earns three stars, and up to three times par earns two.

@@ -37,11 +37,15 @@ pub type App {
   pub readonly question: Exit? = none,
   // Whether she's being told that the logbook can't be used. The outcome waits behind this too.
   pub readonly is_warning: Bool = false,
+  // This is none unless the logbook's page is open.
+  pub readonly selected_row: Size? = none,
   pub readonly has_quit: Bool = false,
   pub is_showing_help: Bool = false,
 }
   // The news of a slip lasts only while the scene is as the slip left it.
   claim if @outcome is :slipped(_, _) { @game.is_thrown_off() }
+
+  claim if @selected_row is not none { @keeper.logbook is not none }
 
   // A route is never shown in a game that counts as unhinted.
   claim if @outcome is :hinted(_) { @game.is_hinted }
@@ -71,7 +75,7 @@ pub fn App.take_unwritten(edit self) -> List<Change> { @keeper.take_unwritten() 
 
 pub fn App.stop_saving(edit self) {
   @keeper.give_up()
-  @is_warning = true
+  (@is_warning, @selected_row) = (true, none)
 }
 
 pub fn App.play(edit self, move: Move) {
@@ -159,6 +163,25 @@ fn App.leave(edit self, exit: Exit) {
     }
     // The next seed is as good as a random one, and lets a series of towers be played again.
     :next_tower => self = open(Frozen.of(ruin.generate(@game.ruin.seed +% 1)), @keeper)
+  }
+}
+
+pub fn App.open_page(edit self) {
+  if @keeper.is_saving() { @selected_row = 0 } else { @is_warning = true }
+}
+
+pub fn App.close_page(edit self) { @selected_row = none }
+
+fn App.towers(self) -> List<u64> { @keeper.logbook?.towers() else [] }
+
+// Moves the selection down by this many rows, if there's a row there.
+pub fn App.select(edit self, rows: Int) {
+  if @selected_row is some(row) and 0 <= row + rows < @towers().size { @selected_row = row + rows }
+}
+
+pub fn App.open_selected(edit self) {
+  if @selected_row is some(row) and @towers().get(row) is some(tower) {
+    self = open(Frozen.of(ruin.generate(tower)), @keeper)
   }
 }
 

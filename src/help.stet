@@ -18,6 +18,7 @@ const controls = """
   B G      put a sandbag on its foot, or gather one
   U        undo                 H        hint
   Shift-R  start over           Shift-N  the next tower
+  L        the logbook of saved games and best times
   """
 
 const costs = """

@@ -10,6 +10,7 @@ const on_machine: [Str] = ["XDG_STATE_HOME=state", "HOME=home"]
 const logbook_path = "state/one-long-ladder/logbook"
 
 const up = "\x1b[A"
+const down = "\x1b[B"
 const right = "\x1b[C"
 
 const carries_on = "She carries on where she left off."
@@ -52,7 +53,7 @@ fn route_of(tower: u64) -> Text {
   ruin.generate(tower).route
     .map(move => match keys.key_for(move) {
       :up => up
-      :down => "\x1b[B"
+      :down => down
       :right => right
       :left => "\x1b[D"
       :char(letter) => "{letter}"
@@ -111,7 +112,42 @@ test "a game that's killed after a hint is resumed, and is still hinted" with sc
     expect finished.contains("★ ★ ☆") and finished.contains("with hints")
     quit(game)
 
-    expect not screen(start("2", "Time 0:00")).contains(carries_on)
+    again = start("2", "Time 0:00")
+    expect not screen(again).contains(carries_on)
+    expect not press(again, "l", "Tower 2   best 8:47 ★★☆ with hints").contains("under way")
+  })
+}
+
+test "each tower keeps its game, and the one that was played last opens first" with scenarios {
+  set_time_limit(120s)
+  scenarios.run(main.main, autostart: false, settings: on_machine, () => {
+    first = start("2", "Time 0:00")
+    press(first, "l", "Nothing in the logbook yet.")
+    press(first, "q", "Time 0:00")
+    expect press(first, right.repeat(5) + "N", "Tower 3").contains("Time 0:00")
+    listed = press(first, right.repeat(2) + "Nl", "Logbook")
+    expect listed.lines()[1..4]
+      == ["Tower 3   under way at 0:02", "Tower 2   under way at 0:05", ""]
+    first.type_text(right)
+    expect scenarios.consistently(1s, () => screen(first) == listed)
+    opened = press(first, down.repeat(3) + "\r", carries_on)
+    expect opened.contains("Tower 2") and opened.contains("Time 0:05")
+    quit(first)
+
+    second = start("", "Tower 3")
+    expect screen(second).contains("Time 0:02")
+    quit(second)
+
+    expect press(start("2", "Time 0:05"), "N", "Tower 3").contains("Time 0:02")
+  })
+}
+
+test "Ctrl-C quits from the page, and the game is kept" with scenarios {
+  scenarios.run(main.main, autostart: false, settings: on_machine, () => {
+    game = start("2", "Time 0:00")
+    game.type_text(right + "l\x03")
+    expect game.wait_for_exit(1s) == 130
+    _ = start("2", "Time 0:01")
   })
 }
 
@@ -137,6 +173,7 @@ test "a damaged logbook is left untouched, and removing the folder starts afresh
     game = start("2", unusable)
     expect screen(game).contains("Time 0:00")
     expect not press(game, right, "Time 0:01").contains(unusable)
+    press(game, "l", unusable)
     quit(game, "qy")
     expect scenarios.read_file(logbook_path) == "rubbish"
 

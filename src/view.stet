@@ -4,6 +4,7 @@ import extra/tui { Frame, Key, Run, Style }
 import ./app { App }
 import ./help
 import ./keys
+import ./page
 import ./picture
 import ./scene { Move }
 import ./status
@@ -11,10 +12,23 @@ import ./status
 const pose_time = 35ms
 const notice_width = 36
 
-const key_line = "←→↑↓ move  ZX swing  WASD slide  Space set/lift  BG bags  U undo  ? help  Q quit"
+// These fill 80 columns with one space between them, so the keys are told apart by brightness.
+const key_names: [(Str, Str)] = [
+  ("←→↑↓", "move"),
+  ("ZX", "swing"),
+  ("WASD", "slide"),
+  ("Space", "set/lift"),
+  ("BG", "bags"),
+  ("U", "undo"),
+  ("L", "log"),
+  ("?", "help"),
+  ("Q", "quit"),
+]
 
 // This runs again after every key or timer, so the state is only changed inside a handler.
 pub fn show(edit state: App) {
+  if state.selected_row is some(row) { return page.show(edit state, row) }
+
   ui.styled_text(status.heading(state.game), wraps: false)
   ui.canvas((edit frame) => {
     picture.draw(edit frame, state.game.ruin, state.game.scene, state.effect())
@@ -23,7 +37,7 @@ pub fn show(edit state: App) {
 
   line(status.ladder_line(state))
   ui.styled_text(status.message(state), wraps: false)
-  line([Run { text: key_line, style: Style { dim: true } }])
+  line(key_line())
 
   if state.effect() is :falling(_, _) and ui.every("fall", pose_time) { state.tick() }
   if state.question is not none { ui.intercept_keys(event => take_answer(edit state, event)) }
@@ -33,6 +47,7 @@ pub fn show(edit state: App) {
 
   if is_pressed(:char('u')) { state.undo() }
   if is_pressed(:char('h')) { state.hint() }
+  if is_pressed(:char('l')) { state.open_page() }
   if is_pressed(:char('q')) { state.ask_to_leave(:quit) }
 
   // These two leave the game, so they take Shift.
@@ -56,6 +71,13 @@ fn take_answer(edit state: App, event: tui.Event) -> Bool {
 fn is_pressed(key: Key) -> Bool {
   ui.is_pressed(key)
     or (key is :char(letter) and letter is 'a'..='z' and ui.is_pressed(:char(letter.upper_ascii())))
+}
+
+fn key_line() -> List<Run> {
+  key_names.flat_map(((key, action)) => [
+    Run { text: key },
+    Run { text: " {action} ", style: Style { dim: true } },
+  ])
 }
 
 fn put_notice(edit frame: Frame, lines: [Text]) {

@@ -37,16 +37,22 @@ const up = "\x1b[A"
 const down = "\x1b[B"
 const right = "\x1b[C"
 const left = "\x1b[D"
+const escape = "\x1b"
 
 // These read a screen of 24 rows.
 fn ladder_row(screen: Str) -> Text { screen.lines()[21] }
 fn message_row(screen: Str) -> Text { screen.lines()[22] }
 
+// Returns the rows of the logbook's page.
+fn rows(screen: Str) -> List<Text> {
+  screen.lines().filter(row => row.starts_with("Tower ")).map(row => "{row}")
+}
+
 test "the first screen has the goal, the clock and the keys" {
   var player = Player.new(0)
   screen = player.press("")
   expect screen.contains("Reach the weathervane   Sandbags 3   Time 0:00")
-  expect screen.contains("HOME") and screen.contains("Q quit")
+  expect screen.contains("HOME") and screen.contains("L log") and screen.contains("Q quit")
 }
 
 test "a swing that's blocked shows the block, and takes no time" {
@@ -291,11 +297,11 @@ test "no key loses a saved game, but for Y just after Shift-R has asked" {
 
 const unusable = "The logbook can't be used, so this game won't be saved."
 
-test "an unsaved run says so whenever a tower opens" {
+test "an unsaved run says so whenever a tower opens, and for L" {
   var player = Player.unsaved(2)
   expect message_row(player.press("")) == unusable
   expect message_row(player.press(right)) != unusable
-  expect message_row(player.press(each("Ny", "Ry"))) == unusable
+  expect message_row(player.press(each("Ny", "Ry", "l", "hl"))) == unusable
 }
 
 test "a saved game that legal moves couldn't reach is damage, and nothing more is written" {
@@ -349,6 +355,7 @@ test "at any width, the message is whole or has an ellipsis, and the lines aroun
 test "a screen of any size can be drawn" {
   var player = Player.new(0)
   _ = player.reach_first_sandbag()
+  _ = player.press(each("", "l"))
   for columns in [0, 1, 2, 7, 79, 81, 300] {
     for rows in [0, 1, 4, 5, 25, 100] {
       player.session.resize((columns, rows))
@@ -392,9 +399,10 @@ test "a hint sends her back for sandbags that she has wasted" {
 
 test "the help fits the screen, and takes the keys until it's closed" {
   var player = Player.new(0)
-  screen = player.press("?zh")
+  screen = player.press("?zhl")
   expect screen.contains("Reach the weathervane, and then") and screen.contains("Esc closes this.")
   expect screen.contains("After a hint") and screen.contains("two stars at most")
+  expect screen.contains("L        the logbook")
   expect not player.press("q").contains("Esc closes") and not player.session.has_quit()
   expect player.state.game.seconds == 0
 }
@@ -446,6 +454,12 @@ test "a finish is the best if it's the first, the first without hints, or quicke
 
     expect player.press("R").contains("Time 0:00")
   }
+
+  expect rows(player.press(right.repeat(3) + "l"))
+    == ["Tower 4   best 7:27 ★★★   under way at 0:03"]
+  _ = player.press(escape)
+  expect message_row(player.press("R")) == "Start over, {how_to_answer}"
+  expect rows(player.press("yl")) == ["Tower 4   best 7:27 ★★★"]
 }
 
 test "in an unsaved run the notice names no best, even if only the last write failed" {
@@ -459,4 +473,75 @@ test "in an unsaved run the notice names no best, even if only the last write fa
   screen = player.press("u")
   expect screen.contains("★ ★ ★") and not screen.lower_ascii().contains("best")
   expect message_row(screen).starts_with("Home in 7:27")
+}
+
+// Towers 1 to `count` have each been played for a second, in turn.
+fn logbook_of(count: Int) -> Logbook {
+  var played = Logbook.new()
+  for tower in 1..=count {
+    played.apply(logbook.Change { tower: u64(tower), event: :played(:move(:walk_right), 1, false) })
+  }
+
+  played
+}
+
+fn Player.selected(edit self) -> Text {
+  frame = @session.render((edit provider) => with ui.View = edit provider { show(edit @state) })
+  ui.highlighted_text(frame).trim()
+}
+
+test "the selection starts at the top, scrolls, and stops at the ends" {
+  var player = Player.new(0, logbook: logbook_of(30))
+  _ = player.press("l" + up)
+  for tower in reverse 1..=30 {
+    expect player.selected() == "Tower {tower}   under way at 0:01"
+    _ = player.press(down)
+  }
+
+  expect player.selected().starts_with("Tower 1 ")
+  expect rows(player.press("ll"))[0].starts_with("Tower 30 ")
+  expect player.selected().starts_with("Tower 30 ")
+  opened = player.press(down.repeat(40) + up + "\r")
+  expect opened.contains("Tower 2") and message_row(opened) == "She carries on where she left off."
+}
+
+test "on the page no other key acts, and closing it leaves the game and its message" {
+  set_time_limit(120s)
+  var start = Player.new(2, logbook: logbook_of(3))
+  playing = start.press(right + "h")
+  listed = start.press("l" + down)
+  for key in keyboard() {
+    for mods in [tui.Mods.plain, :ctrl, :alt] {
+      if (key, mods) is (:char('c'), :ctrl) | (:up | :down | :enter, :plain) { continue }
+      var player = Player { state: start.state, session: ui.Session.new((80, 24)) }
+      player.session.send_event(:key(key, mods))
+      closes = key is :escape | :char('l' | 'L' | 'q' | 'Q') and mods is :plain
+      expect player.press("") == if closes { playing } else { listed }
+      expect player.state == start.state or closes
+      expect not player.session.has_quit()
+    }
+  }
+}
+
+test "a hint, a move that's refused or nothing to undo doesn't count as playing" {
+  var player = Player.new(1, logbook: logbook_of(3))
+  _ = player.press("uNh" + up + "l")
+  expect player.state.keeper.logbook?.towers() == [1, 3, 2]
+  expect player.state.keeper.logbook?.game(2)?.is_hinted == true
+  expect rows(player.press(down + down + "\r" + "ul"))[0].starts_with("Tower 2 ")
+  _ = player.press(down + "\r" + "ul")
+  expect player.state.keeper.logbook?.towers() == [2, 1, 3]
+}
+
+test "a hint at 0:00 is saved with her first move, and not before" {
+  var player = Player.new(2)
+  expect player.press("hl").contains("Nothing in the logbook yet.")
+  _ = player.press("\r{down}l{right}l\r")
+  expect player.state.outcome is :resumed and player.state.game.is_hinted
+}
+
+test "the page opens the tower that's just been finished at 0:00" {
+  var player = Player.new(4)
+  _ = player.finish()
+  expect player.press("l\r").contains("Time 0:00")
 }
