@@ -1,19 +1,9 @@
 // Plays a whole tower in the built program, PROGRAM, on a terminal of its own, by reading its hints
 // off the screen.
 import exec
-import net
-import settings
 import tasks
 import extra/tui
-
-// Plays the program's output on `screen`, which is a terminal emulator, until a whole frame shows
-// `text`.
-fn wait_for(terminal: net.Conn, edit screen: tui.Pane, text: Str) {
-  while screen.is_updating() or not screen.frame(0).text().contains(text) {
-    output = tasks.limit_waits(10s, () => terminal.next()) catch _ { none }
-    _ = screen.push(output else panic("it didn't show {text}, but {screen.frame(0).text()}"))
-  }
-}
+import ./built { start_tower_2, wait_for }
 
 table bytes_for(key_name: Str) -> Str {
   "←"     => "\x1b[D"
@@ -32,17 +22,7 @@ fn first_run(screen: Str) -> (Text, Int) {
 }
 
 fn main() {
-  program = settings.program("PROGRAM") else panic("PROGRAM isn't set")
-  options = exec.Start {
-    input: :terminal,
-    output: :terminal,
-    rows: 24,
-    columns: 80,
-    settings: [exec.EnvVar { name: "XDG_STATE_HOME", value: "state" }],
-    input_permit: exec.any_input(),
-  }
-
-  :started(child) = exec.start("{program} 2", options) else panic("it didn't start")
+  child = start_tower_2()
   terminal = Exec.stream(child, :input) else panic("it has no terminal")
   var screen = tui.Pane.new(80, 24, 0)
   wait_for(terminal, edit screen, "Time 0:00")
