@@ -52,4 +52,4 @@
 - L opens the logbook's page, except from the help or a question. It lists each tower that has a best or a game under way, last played first, with the top row selected. ↑ and ↓ stop at the ends, and Enter opens that tower, even the one that's open already. Esc, L or Q closes the page, and leaves the game and its message as they were. No other key but Ctrl-C acts there, not even Ctrl-Z.
 - With 1,000 towers logged, starting and opening the page each take under a second. Held keys don't lag.
 - If the logbook is damaged, can't be read or written, or is held by another running copy, the rest of that run is unsaved, and its notices name no best. So is a run with neither XDG_STATE_HOME nor HOME.
-- `The logbook can't be used, so this game won't be saved.` shows when that's found, when a tower opens or starts over, and for L. It covers any other message but a question, until she tries a move, an undo or a hint.
+- `The logbook can't be used, so this game won't be saved.` shows when that's found, when a tower opens or starts over, and for L. It covers any other message but a question, until she tries a move, an undo or a hint. When a write has just failed, repeating her last move or undo doesn't clear it, so a held key can't hide it.

@@ -1,5 +1,5 @@
 // The game, and what the screen remembers about the last key.
-import ./game { Game }
+import ./game { Game, Step }
 import ./keeper { Keeper }
 import ./ladder { Blocked }
 import ./logbook { Change, Logbook }
@@ -37,6 +37,8 @@ pub type App {
   pub readonly question: Exit? = none,
   // Whether she's being told that the logbook can't be used. The outcome waits behind this too.
   pub readonly is_warning: Bool = false,
+  // Her last step when a write failed. Its key may be held down, and mustn't wipe out the warning.
+  held_step: Step? = none,
   // This is none unless the logbook's page is open.
   pub readonly selected_row: Size? = none,
   pub readonly has_quit: Bool = false,
@@ -75,14 +77,19 @@ pub fn App.take_unwritten(edit self) -> List<Change> { @keeper.take_unwritten() 
 
 pub fn App.stop_saving(edit self) {
   @keeper.give_up()
-  (@is_warning, @selected_row) = (true, none)
+  (@is_warning, @held_step, @selected_row) = (true, @game.steps.last(), none)
+}
+
+// Clears the warning as she tries this step, or none for a hint.
+fn App.clear_warning(edit self, step: Step?) {
+  if step is none or step != @held_step { (@is_warning, @held_step) = (false, none) }
 }
 
 pub fn App.play(edit self, move: Move) {
   // A climbing key that's held down repeats after a slip, and mustn't wipe out the news of it.
   is_stray = @outcome is :slipped(_, _) and move is :climb_up | :climb_down
   if is_stray { return }
-  @is_warning = false
+  @clear_warning(:move(move))
   if @game.is_finished() { return }
 
   slip = @game.play(move) catch e {
@@ -114,7 +121,7 @@ pub fn App.hint(edit self) {
     route.find never called and @outcome == old @outcome
   }
 
-  @is_warning = false
+  @clear_warning(none)
   if @game.is_finished() or @outcome is :hinted(_) | :no_route_found { return }
   moves = route.find(@game.ruin.tower, @game.scene)
   @outcome = if moves is some(found) { :hinted(found) } else { :no_route_found }
@@ -129,7 +136,7 @@ pub fn App.undo(edit self) {
     (old @game).earlier == @game.earlier + [@game.scene] and @outcome is :undone
   }
 
-  @is_warning = false
+  @clear_warning(:undo)
   if @game.is_finished() { return }
   @outcome = if @game.undo() { :undone } else { :nothing_to_undo }
   if @outcome is :undone { @keeper.log_step(@game, :undo) }

@@ -195,6 +195,15 @@ test "once a write fails, she's told at once, and the rest of the run is unsaved
   })
 }
 
+test "a key that's held down as a write fails doesn't wipe out the warning" with scenarios {
+  scenarios.run(main.main, autostart: false, settings: on_machine, () => {
+    game = start("2", "Time 0:00")
+    main_host().edit_disk((edit disk) => disk.failing_changes = [0])
+    expect press(game, right.repeat(5), "Time 0:05").contains(unusable)
+    expect not press(game, "u", "Undone").contains(unusable)
+  })
+}
+
 test "with no XDG_STATE_HOME, the logbook is under HOME" with scenarios {
   settings: List<Str> = each(["HOME=home"], ["HOME=home", "XDG_STATE_HOME="])
   scenarios.run(main.main, autostart: false, settings: settings, () => {
