@@ -2,7 +2,7 @@
 import ./handling { is_held_at }
 import ./ruin { Ruin }
 import ./scene { Move, Scene, Slip, can_reach }
-import ./tower { Spot }
+import ./tower { Spot, Tower }
 
 // The clock runs only when she moves, so thinking is free.
 pub const seconds_per_move = 1
@@ -32,10 +32,55 @@ pub type Game {
   claim every scene in @earlier { scene.is_sound(@ruin.tower) }
   claim is_vane_earned(@earlier + [@scene], @ruin.tower.vane)
 
+  // The game is just what its steps lead to, by her own moves from the start.
+  claim course_of(@ruin.tower, @steps) is some(course)
+    and course.scene == @scene
+    and course.earlier == @earlier
+    and course.seconds == @seconds
+    and course.slips == @slips
+
+  claim @seconds > 0 or (@seconds == 0 and @steps.size == 0 and @earlier.size == 0)
+
   // Nothing clears the mark of a hint.
   claim every method {
     if old @is_hinted { @is_hinted }
   }
+
+spec data Course { scene: Scene, earlier: List<Scene>, seconds: Int, slips: Int }
+
+// Returns where these steps lead from the start, or none if one of them isn't allowed.
+spec fn course_of(tower: Tower, steps: [Step]) -> Course? {
+  last = steps.last()
+    else return Course { scene: try first_scene(tower), earlier: [], seconds: 0, slips: 0 }
+  before = try course_of(tower, steps[..steps.size - 1])
+  match last {
+    :move(move) => {
+      (scene, has_slipped) = try scene_after(tower, before.scene, move)
+      Course {
+        scene,
+        earlier: before.earlier + [before.scene],
+        seconds: before.seconds + if has_slipped { 60 } else { 1 },
+        slips: before.slips + if has_slipped { 1 } else { 0 },
+      }
+    }
+    :undo => Course {
+      ..before,
+      scene: try before.earlier.last(),
+      earlier: before.earlier[..before.earlier.size - 1],
+    }
+  }
+}
+
+// Claims start a game and make a move through these two. The Bool is whether she slipped.
+fn first_scene(tower: Tower) -> Scene? {
+  if tower.can_stand_at(tower.home) { Scene.new(tower) } else { none }
+}
+
+fn scene_after(tower: Tower, scene: Scene, move: Move) -> (Scene, Bool)? {
+  var next = scene
+  slip = next.act(tower, move) catch _ { return none }
+  (next, slip is not none)
+}
 
 // Says that no scene counts the weathervane, unless she's beside it there or in an earlier one.
 spec fn is_vane_earned(scenes: [Scene], vane: Spot) -> Bool {
@@ -48,19 +93,39 @@ spec fn is_vane_earned(scenes: [Scene], vane: Spot) -> Bool {
 
 pub fn Game.new(take ruin: Frozen<Ruin>) -> Game {
   claim result.seconds == 0 and result.slips == 0 and result.earlier.size == 0
-  claim not result.is_hinted
+  claim not result.is_hinted and identical(result.ruin, old ruin)
 
   Game { scene: Scene.new(ruin.tower), ruin }
 }
 
-pub fn Game.saved(self) -> SavedGame {
-  SavedGame { steps: @steps, seconds: @seconds, is_hinted: @is_hinted }
+pub spec fn Game.is_saved_as(self, saved: SavedGame) -> Bool {
+  saved.steps == @steps and saved.seconds == @seconds and saved.is_hinted == @is_hinted
+}
+
+// A game that's resumed is the one that was left.
+pub proof fn resumes_as_left(left: Game, saved: SavedGame) {
+  require left.is_saved_as(saved)
+
+  claim if Game.resume(left.ruin, saved) is some(resumed) {
+    resumed.scene == left.scene
+      and resumed.earlier == left.earlier
+      and resumed.seconds == left.seconds
+      and resumed.slips == left.slips
+      and resumed.is_hinted == left.is_hinted
+  }
 }
 
 // Returns none unless the steps can be played, and leave a game under way with the saved clock.
 pub fn Game.resume(take ruin: Frozen<Ruin>, saved: SavedGame) -> Game? {
+  claim if result is some(game) {
+    identical(game.ruin, old ruin) and game.is_under_way() and game.is_saved_as(saved)
+  }
+
   var game = Game.new(ruin)
-  for step in saved.steps {
+  for done, step in saved.steps {
+    invariant game.steps == saved.steps[..done] and not game.is_hinted
+    invariant identical(game.ruin, old ruin)
+
     if game.is_finished() { return none }
     match step {
       :move(move) => _ = game.play(move) catch _ { return none }
@@ -151,6 +216,10 @@ pub fn Game.play(edit self, move: Move) -> Slip? {
     any Scene.act(end, _, _) returned slip { end == @scene and slip == result }
   }
 
+  claim if succeeds {
+    @steps == old @steps + [:move(move)] and @is_hinted == old @is_hinted
+  }
+
   claim identical(@ruin, old @ruin)
   claim if succeeds and result is not none { @is_thrown_off() }
 
@@ -168,6 +237,8 @@ pub fn Game.undo(edit self) -> Bool {
   claim result == ((old @earlier).size > 0)
   claim if result { old @earlier == @earlier + [@scene] } else { @scene == old @scene }
   claim @seconds == old @seconds and @slips == old @slips and identical(@ruin, old @ruin)
+  claim @steps == if result { old @steps + [:undo] } else { old @steps }
+  claim @is_hinted == old @is_hinted
 
   @scene = @earlier.pop() else return false
   @steps.push(:undo)

@@ -48,6 +48,10 @@ test "undoing her visit to the weathervane takes it back" {
   while game.undo() { expect not game.is_finished() }
 }
 
+fn Game.saved(self) -> SavedGame {
+  SavedGame { steps: @steps, seconds: @seconds, is_hinted: @is_hinted }
+}
+
 test "a resumed game is the one that was saved, whatever she has done and undone" {
   set_time_limit(120s)
   seed = each(0..3)
