@@ -2,7 +2,7 @@
 import ./game { Game, Step }
 import ./keeper { Keeper }
 import ./ladder { Blocked }
-import ./logbook { Change, Logbook }
+import ./logbook { Change, Logbook, is_as_good }
 import ./picture { Effect }
 import ./route
 import ./ruin { Ruin }
@@ -52,14 +52,51 @@ pub type App {
   // A route is never shown in a game that counts as unhinted.
   claim if @outcome is :hinted(_) { @game.is_hinted }
 
-  // Only an answer can lose a game that's under way.
+  // The logbook has this tower's game just as it stands, if it's under way, and otherwise has none.
+  claim if @keeper.logbook is some(logbook) { is_logged(logbook, @game) }
+
+  // A finish is never left out of the tower's best.
+  claim if @keeper.logbook is some(logbook) and @game.is_finished() {
+    logbook.best(@game.ruin.seed) is some(best) and is_as_good(best, @game.seconds, @game.is_hinted)
+  }
+
+  // Only an answer can lose a game that's under way. With no logbook, that's any way of leaving it.
   claim every method except [answer, leave] {
-    if (old @game).seconds > 0 and not (old @game).is_finished() {
+    if (old @game).seconds > 0 and not (old @game).is_finished() and old @keeper.logbook is none {
       @has_quit == old @has_quit
         and identical(@game.ruin, (old @game).ruin)
         and @game.seconds >= (old @game).seconds
     }
   }
+
+  claim every method except [answer, leave] {
+    if (old @game).is_under_way() and @keeper.logbook is some(logbook) {
+      (logbook.game((old @game).ruin.seed) is some(saved) and saved.seconds >= (old @game).seconds)
+        or (identical(@game.ruin, (old @game).ruin) and @game.is_finished())
+    }
+  }
+
+  // An unsaved run stays so. Nothing changes another tower's game, and only finishing changes a
+  // best.
+  claim every method {
+    if @keeper.logbook is some(now) {
+      old @keeper.logbook is some(was) and every tower: u64 {
+        if tower == (old @game).ruin.seed {
+          now.best(tower) == was.best(tower)
+            or (@game.is_finished() and not (old @game).is_finished())
+        } else {
+          now.best(tower) == was.best(tower) and now.game(tower) == was.game(tower)
+        }
+      }
+    }
+  }
+
+spec fn is_logged(logbook: Logbook, game: Game) -> Bool {
+  match logbook.game(game.ruin.seed) {
+    some(saved) => game.is_under_way() and game.is_saved_as(saved)
+    none => not game.is_under_way()
+  }
+}
 
 // With no logbook, the run is unsaved.
 pub fn App.new(take ruin: Frozen<Ruin>, take logbook: Logbook?) -> App {

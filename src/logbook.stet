@@ -24,6 +24,11 @@ pub fn Finish.beats(self, other: Finish) -> Bool {
   if @is_hinted == other.is_hinted { @seconds < other.seconds } else { other.is_hinted }
 }
 
+// Says that `best` is at least as good as a finish with this clock and mark.
+pub spec fn is_as_good(best: Finish, seconds: Int, is_hinted: Bool) -> Bool {
+  (is_hinted and not best.is_hinted) or (best.is_hinted == is_hinted and best.seconds <= seconds)
+}
+
 pub fn Logbook.new() -> Logbook { Logbook {} }
 
 pub fn Logbook.best(self, tower: u64) -> Finish? { @entries.get(tower)?.best }
@@ -44,6 +49,29 @@ pub fn Logbook.is_new_best(self, tower: u64, finish: Finish) -> Bool {
 }
 
 pub fn Logbook.apply(edit self, change: Change) {
+  spec was = old self
+
+  claim every other: u64 {
+    other == change.tower or (@game(other) == was.game(other) and @best(other) == was.best(other))
+  }
+
+  // Only a finish changes a best, and just when the old one isn't as good.
+  claim @best(change.tower) == match (change.event, was.best(change.tower)) {
+    (:finished(finish), some(best)) if not is_as_good(best, finish.seconds, finish.is_hinted) =>
+      some(finish)
+    (:finished(finish), none) => some(finish)
+    else => was.best(change.tower)
+  }
+
+  claim match (change.event, was.game(change.tower)) {
+    (:played(step, seconds, is_hinted), before) => @game(change.tower) is some(now)
+      and now.steps == (if before is some(game) { game.steps + [step] } else { [step] })
+      and now.seconds == seconds
+      and now.is_hinted == is_hinted
+    (:hinted, some(game)) => @game(change.tower) == SavedGame { ..game, is_hinted: true }
+    else => @game(change.tower) is none
+  }
+
   tower = change.tower
   match change.event {
     :played(step, seconds, is_hinted) => {
@@ -65,8 +93,41 @@ pub fn Logbook.apply(edit self, change: Change) {
   }
 }
 
+// This is only here for its claims: after any changes, a tower's best is the best of its finishes.
+pub fn best_after(changes: [Change], tower: u64) -> Finish? {
+  claim every change in changes {
+    if change.tower == tower and change.event is :finished(finish) {
+      result is some(best) and is_as_good(best, finish.seconds, finish.is_hinted)
+    }
+  }
+
+  claim if result is some(best) { changes.has(Change { tower, event: :finished(best) }) }
+
+  var logbook = Logbook.new()
+  for done, change in changes {
+    invariant every earlier in changes[..done] {
+      if earlier.tower == tower and earlier.event is :finished(finish) {
+        logbook.best(tower) is some(best) and is_as_good(best, finish.seconds, finish.is_hinted)
+      }
+    }
+
+    invariant if logbook.best(tower) is some(best) {
+      changes.has(Change { tower, event: :finished(best) })
+    }
+
+    logbook.apply(change)
+  }
+
+  logbook.best(tower)
+}
+
 // Moves the tower's entry to the end, or starts one there.
 fn Logbook.make_latest(edit self, tower: u64) {
+  claim @entries.has(tower)
+  claim every other: u64 {
+    @game(other) == (old self).game(other) and @best(other) == (old self).best(other)
+  }
+
   if @entries.position(tower) == @entries.size - 1 { return }
   entry = copy @entries.get(tower) else Entry {}
   @entries.retain((other, _) => other != tower)
