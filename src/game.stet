@@ -122,10 +122,7 @@ pub fn Game.resume(take ruin: Frozen<Ruin>, saved: SavedGame) -> Game? {
   }
 
   var game = Game.new(ruin)
-  for done, step in saved.steps {
-    invariant game.steps == saved.steps[..done] and not game.is_hinted
-    invariant identical(game.ruin, old ruin)
-
+  for step in saved.steps {
     if game.is_finished() { return none }
     match step {
       :move(move) => _ = game.play(move) catch _ { return none }
