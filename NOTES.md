@@ -3,6 +3,7 @@
 ## Open questions about the spec
 - **Should a hint at 0:00 be kept, if she leaves before her first move?** Here it isn't. That game isn't under way, so the tower next opens as a new, unhinted game, as it would after Shift-R. Once she moves, the hint is saved with the move.
 - **Does "however the program ends" include a power cut?** Here it doesn't. Each key is written before the screen shows it, but waiting for the disk as well would make held keys lag. So a power cut can lose what was played in the last moments.
+- **Is 64 MiB enough for the logbook?** The ticket gives no limit, but a file of any size could use up the memory, and no file may crash the game. So a larger one can't be used. That's about 16,000 towers that each have 500 moves under way.
 
 ## Rules that must always hold
 1. The ladder never passes through masonry, even partway through a swing.
@@ -52,4 +53,5 @@
 - L opens the logbook's page, except from the help or a question. It lists each tower that has a best or a game under way, last played first, with the top row selected. ↑ and ↓ stop at the ends, and Enter opens that tower, even the one that's open already. Esc, L or Q closes the page, and leaves the game and its message as they were. No other key but Ctrl-C acts there, not even Ctrl-Z.
 - With 1,000 towers logged, starting and opening the page each take under a second. Held keys don't lag.
 - If the logbook is damaged, can't be read or written, or is held by another running copy, the rest of that run is unsaved, and its notices name no best. So is a run with neither XDG_STATE_HOME nor HOME.
+- A last change that's only partly in the file, as a kill or a full disk may leave it, isn't damage, and is dropped. A saved game that can't be played again is damage, and is found when its tower opens. Damage that's done during a run is found at the next write if the file has gone or changed size, and otherwise at the next start.
 - `The logbook can't be used, so this game won't be saved.` shows when that's found, when a tower opens or starts over, and for L. It covers any other message but a question, until she tries a move, an undo or a hint. When a write has just failed, repeating her last move or undo doesn't clear it, so a held key can't hide it.

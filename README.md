@@ -3,7 +3,7 @@
 A game for the terminal. A steeplejack enters a ruined tower with one rigid ladder and three sandbags. Swing the ladder through doorways, lay it over gaps and lean it on ledges to reach the weathervane, and then carry it back to her cart.
 
     stet build
-    tmp/main        # a random tower
+    tmp/main        # the game under way that you played last, or else a random tower
     tmp/main 2      # tower number 2
 
 It's best at 80 by 24 or larger, in a font that has Braille characters.
@@ -18,12 +18,20 @@ It's best at 80 by 24 or larger, in a font that has Braille characters.
 | B G | Put a sandbag on its foot, or gather one |
 | U | Undo |
 | H | Hint |
+| L | Logbook |
 | Shift-R, Shift-N | Start over, or go to the next tower |
 | ?, Q | Help, quit |
 
-While a game is under way, Q, Shift-R and Shift-N ask first. Y goes ahead, and any other key plays on. Ctrl-C always quits at once.
+While a game is under way, Shift-R asks first. Y drops that game, and any other key plays on. Ctrl-C always quits at once.
 
 Tilt the ladder toward a ledge, and a dotted line shows where it would lean. The line under the picture says how high it will hold, as in `Holds to rung 3 of 7`. A steeper angle, a rougher floor and sandbags all raise that number. The angle also decides which patch of floor the foot lands on, and a sandbag stays behind when she climbs, so the steepest lean isn't always the best. A move takes a second, and a slip takes a minute.
+
+## The logbook
+Each tower keeps its game under way, which is saved at every key, and its best finish. L lists them, and Enter there opens a tower. Once H has shown a route, that game earns two stars at most, and any finish without hints beats it.
+
+The logbook is in the folder `one-long-ladder` under XDG_STATE_HOME, or else in `~/.local/state/one-long-ladder`. If it's damaged, can't be read or written, or is held by another running copy, the game says that it can't be used. The rest of that run is unsaved, so Q and Shift-N ask first too.
+
+A damaged logbook is left untouched. **To start afresh,** quit the game, and remove that folder or move it elsewhere. The new logbook has no games and no bests.
 
 ## What's proved
 These hold in any tower, after any moves and undos. They cover calls that return, so that the game never panics or hangs is only tested.
@@ -40,10 +48,14 @@ These hold in any tower, after any moves and undos. They cover calls that return
 - **Nothing jumps.** She walks a block or climbs a rung at a time, steps on or off the ladder only at its foot or its ledge, and falls straight down in a slip. The ladder moves three blocks at most as she lifts it or sets it down, and stays where she left it unless it slips. That she's allowed each step that she should be is only tested.
 - **She finishes only at home with the ladder in her hands,** after standing beside the weathervane in a move that hasn't been undone. Walking or climbing to it always counts, and coming home with the ladder then always finishes.
 - **A slip costs a minute, and undo puts back everything else** but the count of slips. Any move can be undone until the game is over. A move that's refused changes nothing.
-- **A game that's under way is lost only by a yes to the question.** Nothing else marks it as quit, changes its tower or puts its clock back, and asking and then saying no changes nothing. That the question is on the screen, that only Y says yes, that a yes goes ahead and that no other key but Ctrl-C ends the program are only tested.
+- **A game that's under way is lost only by a yes to the question.** In an unsaved run, nothing else marks it as quit, changes its tower or puts its clock back. In a saved run, nothing else takes it out of the logbook or puts its clock back there, until it's finished. Asking and then saying no changes nothing. That the question is on the screen, that only Y says yes, that a yes goes ahead and that no other key but Ctrl-C ends the program are only tested.
+- **A resumed game is the one that was left,** with the same scene, clock, slips, hinted mark and undos. The logbook in memory always has the open tower's game as it stands, and no key changes another tower's. That it gets to the file and back, and that a sound saved game is never refused, are only tested.
+- **Whatever the logbook holds, every scene is one that her own moves and undos lead to** from the tower's start.
+- **A tower's best is the best of its logged finishes.** Unhinted beats hinted, otherwise the lower clock wins, and a tie keeps the old. Once a game is finished in a saved run, the tower's best is at least as good, and nothing but finishing changes a best. This too is of the logbook in memory. That the finish is logged with no better a clock or stars than it had, and what the notice and the page say of it, are only tested.
+- **A game in which a hint has given a route is hinted, stays so, and earns two stars at most.**
 
 ## What's checked as it runs
 Each tower is played through to the finish, by the game's own moves and without a slip, before it's shown. That it has a floor at home, and room there for her and the ladder, is checked at the start of each game.
 
 ## What's only tested
-Besides what's named above: which key does what, which of several places the ladder is set down in, how far it skids, the hints, the advice, the rest of the screen, and that the generator finds a tower. The tests wander at random through real towers and jumbled yards and compare each scene with a model, read the digit and the rungs' colors back off the picture, answer the question with each key, read the heading at each width, and play a whole tower in the built program. A hint's search fetches sandbags that she has left about, but doesn't try every way to place them, so it could still miss a route.
+Besides what's named above: which key does what, which of several places the ladder is set down in, how far it skids, the hints, the advice, the rest of the screen, the logbook's file and the order of its towers, and that the generator finds a tower. The tests wander at random through real towers and jumbled yards and compare each scene with a model, read the digit and the rungs' colors back off the picture, answer the question with each key, read the heading and the message at each width, and play a whole tower in the built program. For the logbook, they compare it with a model, damage each byte of a file, run two copies at once, kill the program or fail the disk as it writes, and time it with 1,000 towers logged. A hint's search fetches sandbags that she has left about, but doesn't try every way to place them, so it could still miss a route.
