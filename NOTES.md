@@ -1,9 +1,7 @@
 # Notes
 
 ## Open questions about the spec
-- **Should a hint at 0:00 be kept, if she leaves before her first move?** Here it isn't. That game isn't under way, so the tower next opens as a new, unhinted game, as it would after Shift-R. Once she moves, the hint is saved with the move.
-- **Does "however the program ends" include a power cut?** Here it doesn't. Each key is written before the screen shows it, but waiting for the disk as well would make held keys lag. So a power cut can lose what was played in the last moments.
-- **Is 64 MiB enough for the logbook?** The ticket gives no limit, but a file of any size could use up the memory, and no file may crash the game. So a larger one can't be used. That's about 16,000 towers that each have 500 moves under way.
+None.
 
 ## Rules that must always hold
 1. The ladder never passes through masonry, even partway through a swing.
@@ -15,15 +13,19 @@
 7. No sandbag appears or vanishes, and she never stands in stone or on thin air.
 8. What the screen says of the ladder is true of where it stands.
 9. Ctrl-C aside, no key loses a game that's under way unless the player has just been asked and has answered Y.
-10. However the program ends, even if it's killed, no move, undo or hint that the screen has shown in a game under way is lost, unless the run is unsaved. Being killed never damages the logbook.
+10. However the program ends, even if it's killed, but short of a power cut, no move, undo or hint that the screen has shown in a game under way is lost, unless the run is unsaved. Being killed never damages the logbook.
 11. A resumed game is the one that was left: the same scene, clock, slips and hinted mark, and every undo back to the first move.
 12. A tower's best is always the best of its logged finishes.
 13. Whatever the logbook's files contain, the game never crashes, or opens a scene that legal moves couldn't reach. A damaged logbook is left untouched.
 14. Tests never touch the player's own logbook.
+15. A tower's number always gives the same tower, par, rung numbers and hints, in every version.
+16. A logbook that an earlier version wrote opens with all of its games and bests.
 
 ## Other rules
 - The ladder is 10 blocks long, with a rung at each block. It's held at one of 32 angles, by a rung or an end, two blocks above her feet.
-- It may rest on a block's top, but not touch its sides or its underside. It has no thickness: the second rail in the picture is only for show.
+- F swings it level about the rung or end that she's holding. The higher end comes out on the side that it was tilted toward, or on her right if it's upright. That's one move, which one U takes back, and it costs a second for each press of Z or X that it stands for.
+- F is refused whole, with the usual `Clunk!`, if any of those presses would hit masonry. It never tries the other way round. If the ladder is level in her hands it says `It's level already.`, and if she isn't carrying it, what Z says.
+- The ladder may rest on a block's top, but not touch its sides or its underside. It has no thickness: the second rail in the picture is only for show.
 - It keeps its angle when it's set down or picked up, and moves at most three blocks in a straight line, to the nearest place that fits. A level ladder only goes straight down to her feet.
 - It leans only on the corner of a ledge that's 2 to 9 blocks above its foot, with room for her on every rung. It won't lean on a bare wall or stand upright.
 - Only the rungs below the ledge count toward the number, since she steps off there. 0 means that not even the first will hold.
@@ -43,15 +45,14 @@
 - Y, in either case, answers yes. Any other key closes the question and does nothing else, even the one that asked, Ctrl-Y or Ctrl-Z. Resizing the terminal doesn't answer it, and nor does a paste, or a key that the terminal library doesn't know, such as the keypad's middle one.
 - A heading or a message that doesn't fit has `…` in the last column, and a row of the logbook ends in one too. The ladder's line and the line of keys are just cut.
 - The advice under the picture offers a key only if its move would be allowed.
-- A hint takes no time, and never includes a slip. It stays the same for as long as she follows it.
+- A hint takes no time, and never includes a slip or F. It stays the same for as long as she follows it, so F ends it, even where one Z or X would have done the same.
 - Par is the time of the route that the generator found. Up to one and a half times par earns three stars, and up to three times par earns two.
-- A game is hinted once H has shown a route in it, and undo and resuming don't clear that. It earns two stars at most, and its notice says `with hints`.
-- A tower's number always gives the same tower.
+- A game is hinted once H has shown a route in it, and undo and resuming don't clear that. It earns two stars at most, and its notice says `with hints`. A hint at 0:00 is saved with her first move, so it isn't kept if she leaves before that.
 - Each tower keeps its own game under way, and opening it in any way resumes that, with `She carries on where she left off.` A hint's route and a slip's news aren't kept. A finished tower next opens at 0:00.
 - With no number, the program opens the game under way that was played last, or else a random tower. Only a move or an undo counts as playing, and not a hint, a move that's refused or starting over.
 - A finish becomes the tower's best if it has none, or beats the old one: unhinted beats hinted, and otherwise the lower clock wins. A tie keeps the old. The notice adds `A new best!`, or else the best's time.
 - L opens the logbook's page, except from the help or a question. It lists each tower that has a best or a game under way, last played first, with the top row selected. ↑ and ↓ stop at the ends, and Enter opens that tower, even the one that's open already. Esc, L or Q closes the page, and leaves the game and its message as they were. No other key but Ctrl-C acts there, not even Ctrl-Z.
 - With 1,000 towers logged, starting and opening the page each take under a second. Held keys don't lag.
-- If the logbook is damaged, can't be read or written, or is held by another running copy, the rest of that run is unsaved, and its notices name no best. So is a run with neither XDG_STATE_HOME nor HOME.
+- If the logbook is damaged, is over 64 MiB, can't be read or written, or is held by another running copy, the rest of that run is unsaved, and its notices name no best. So is a run with neither XDG_STATE_HOME nor HOME.
 - A last change that's only partly in the file, as a kill or a full disk may leave it, isn't damage, and is dropped. A saved game that can't be played again is damage, and is found when its tower opens. Damage that's done during a run is found at the next write if the file has gone or changed size, and otherwise at the next start.
 - `The logbook can't be used, so this game won't be saved.` shows when that's found, when a tower opens or starts over, and for L. It covers any other message but a question, until she tries a move, an undo or a hint. When a write has just failed, repeating her last move or undo doesn't clear it, so a held key can't hide it.
