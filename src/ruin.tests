@@ -1,3 +1,6 @@
+import crc
+import ./script { play }
+
 test "a seed always gives the same tower, and another seed gives another" {
   expect generate(7).tower == generate(7).tower and generate(7).tower != generate(8).tower
 }
@@ -25,4 +28,32 @@ test "the way through a tower bridges a gap, swings the ladder and needs a sandb
 
   expect scene.is_finished(ruin.tower) and has_bridged
   expect ruin.route.has(:swing_clockwise) and ruin.route.has(:drop_bag)
+}
+
+// Sums up the masonry, the route, the rung numbers along it, and a hint for a tilted ladder.
+fn fingerprint(seed: u64) -> Text {
+  ruin = generate(seed)
+  tower = ruin.tower
+  var facts = "{tower.home} {tower.vane}", scene = Scene.new(tower)
+  for row in 0..tower.height {
+    for column in 0..tower.width { facts.add(tower.block(Spot { column, row })?.name else " ") }
+  }
+
+  for move in ruin.route {
+    _ = scene.act(tower, move)
+    facts.add(move.name)
+    if scene.lean() is some(lean) { facts.add_int(scene.highest_rung(lean)) }
+  }
+
+  hint = route.find(tower, play(tower, "<<dddddzzzzzz")) else panic("it found no route")
+  for move in hint { facts.add(move.name) }
+  crc.crc32(0, facts).hex(8)
+}
+
+// Saved games and best times depend on these, which were taken from the version before F.
+test "each tower, par, rung number and hint is as it has always been" {
+  set_time_limit(120s)
+  seed = each(0..6)
+  expect fingerprint(u64(seed))
+    == ["76ec86aa", "d67a361b", "37e3d547", "01d6e2f8", "796af3b7", "d361b439"][seed]
 }
