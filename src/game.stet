@@ -192,6 +192,11 @@ pub fn Game.mark_hinted(edit self) {
   @is_hinted = true
 }
 
+// Leveling the ladder takes as long as the swings that it stands for.
+fn seconds_for(move: Move, before: Scene) -> Int {
+  seconds_per_move * if move is :level_ladder { before.ladder.way_to_level().1 } else { 1 }
+}
+
 pub fn Game.play(edit self, move: Move) -> Slip? {
   claim if fails { identical(self, old self) }
   claim if succeeds { @earlier == old @earlier + [old @scene] }
@@ -224,7 +229,7 @@ pub fn Game.play(edit self, move: Move) -> Slip? {
   slip = @scene.act(@ruin.tower, move)
   @earlier.push(before)
   @steps.push(:move(move))
-  @seconds += if slip is none { seconds_per_move } else { seconds_per_slip }
+  @seconds += if slip is none { seconds_for(move, before) } else { seconds_per_slip }
   if slip is not none { @slips += 1 }
   slip
 }

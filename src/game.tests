@@ -2,7 +2,7 @@
 import random
 import ./geometry { block_size }
 import ./handling { hands_at }
-import ./ladder { Ladder }
+import ./ladder { Blocked, Ladder }
 import ./tower { Floor, Spot, Tower }
 
 fn new_game(seed: Int) -> Game { Game.new(Frozen.of(ruin.generate(u64(seed)))) }
@@ -217,4 +217,64 @@ test "in a jumble of masonry, no move panics and the scene matches the model" {
   }
 
   expect climbs > 0 and slips > 0
+}
+
+// A model of F. She presses whichever of Z and X brings the higher end down on its own side, until
+// the ends are level. Returns the scene and the count of presses, or none if one is refused.
+fn level_by_hand(tower: Tower, start: Scene) -> (Scene, Int)? {
+  (one, other) = (start.ladder.point_at(-5), start.ladder.point_at(5))
+  (low, high) = if one.y < other.y { (one, other) } else { (other, one) }
+  swing: Move = if high.x >= low.x { :swing_clockwise } else { :swing_anticlockwise }
+  var scene = start, presses = 0
+  while scene.ladder.point_at(-5).y != scene.ladder.point_at(5).y {
+    _ = scene.act(tower, swing) catch _ { return none }
+    presses += 1
+  }
+
+  (scene, presses)
+}
+
+// Returns what F cost, or none if it was refused.
+fn expect_levels_as_by_hand(before: Game) -> Int? {
+  var game = copy before
+  some((scene, presses)) = level_by_hand(game.ruin.tower, game.scene) else {
+    expect game.play(:level_ladder) fails Blocked { .. }
+    expect game == before
+    return none
+  }
+
+  expect game.play(:level_ladder) is none
+  expect game.scene == scene and game.seconds == before.seconds + presses
+  expect game.undo() and game.scene == before.scene and game.seconds == before.seconds + presses
+  presses
+}
+
+test "wherever she carries it, F does what Z or X would, in the same time, or nothing" {
+  set_time_limit(120s)
+  seed = each(0..3)
+  var game = new_game(seed), rng = random.new(seed), costs = Set<Int>(), headings = Set<Int>()
+  var refusals = 0
+  for planned in copy game.ruin.route {
+    var wandering = copy game
+    for _ in 0..12 {
+      move = rng.choice(Move.all) else panic("there are moves")
+      for _ in 0..rng.between(1, 9) {
+        _ = wandering.play(move) catch _ { break }
+        if wandering.scene.stance is not :carrying(_) or wandering.scene.ladder.tilt() == 0 {
+          break
+        }
+
+        _ = headings.add(wandering.scene.ladder.heading)
+        if expect_levels_as_by_hand(wandering) is some(cost) {
+          _ = costs.add(cost)
+        } else {
+          refusals += 1
+        }
+      }
+    }
+
+    _ = game.play(planned)
+  }
+
+  expect costs == Set.of([1, 2, 3, 4, 5, 6, 7, 8]) and headings.size == 30 and refusals > 0
 }

@@ -159,6 +159,14 @@ pub fn pick_up(tower: Tower, ladder: Ladder, spot: Spot) -> Ladder? {
   options.min_by(held => distance_moved(ladder, held))
 }
 
+// Returns the ladder once it has swung level about the rung at `grip`, a notch at a time.
+pub fn swung_level(tower: Tower, ladder: Ladder, grip: Offset) -> Ladder {
+  (spin, notches) = ladder.way_to_level()
+  var swung = ladder
+  for _ in 0..notches { swung.swing(tower, grip, spin) }
+  swung
+}
+
 // Returns where a carried ladder would rest. It keeps its angle.
 pub fn set_down(tower: Tower, ladder: Ladder) -> Rest? {
   claim if result is some(rest) { rest.is_sound(tower, ladder) }

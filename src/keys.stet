@@ -9,6 +9,7 @@ pub table key_for(move: Move) -> Key {
   :climb_down          => :down
   :swing_anticlockwise => :char('z')
   :swing_clockwise     => :char('x')
+  :level_ladder        => :char('f')
   :slide_up            => :char('w')
   :slide_left          => :char('a')
   :slide_down          => :char('s')
@@ -48,7 +49,7 @@ expect describe([:walk_left, :walk_left, :set_down_or_pick_up, :drop_bag, :climb
 test "each key does what the help and README.md say" {
   expect describe([:walk_left, :walk_right]) == "←, then →"
   expect describe([:climb_up, :climb_down]) == "↑, then ↓"
-  expect describe([:swing_anticlockwise, :swing_clockwise]) == "Z, then X"
+  expect describe([:swing_anticlockwise, :swing_clockwise, :level_ladder]) == "Z, then X, then F"
   expect describe([:slide_up, :slide_down]) == "W, then S"
   expect describe([:slide_left, :slide_right]) == "A, then D"
   expect describe([:set_down_or_pick_up, :drop_bag, :gather_bag]) == "Space, then B, then G"

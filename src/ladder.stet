@@ -1,5 +1,7 @@
 // The ladder. It only ever moves by `shift` and `swing`, which refuse to take it through masonry.
-import ./geometry { Heading, Point, Spin, block_size, direction, full_turn, half_turn, turned }
+import ./geometry {
+  Heading, Point, Spin, block_size, direction, full_turn, half_turn, turned, upright,
+}
 import ./region { Exact, is_in_masonry }
 import ./sweep { Progress, is_in_wedge, partway }
 import ./tower { Spot, Tower }
@@ -120,6 +122,12 @@ pub fn Ladder.tilt(self) -> Heading {
   claim direction(result).x == upward(self).x and direction(result).y == upward(self).y
 
   @heading % half_turn
+}
+
+// Returns which way to swing it level, and by how many notches. Its top comes down on the side that
+// it's tilted toward, or on the right if it's upright.
+pub fn Ladder.way_to_level(self) -> (Spin, Size) {
+  if @tilt() <= upright { (:clockwise, @tilt()) } else { (:anticlockwise, half_turn - @tilt()) }
 }
 
 pub fn Ladder.foot_offset(self) -> Offset {

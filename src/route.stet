@@ -36,6 +36,7 @@ data Visit { scene: Scene, most_carried: Bags, way_in: (Size, Move)? }
 fn is_worth_trying(scene: Scene, move: Move) -> Bool {
   match move {
     :drop_bag => scene.lean() is some(lean) and scene.highest_rung(lean) < lean.top
+    :level_ladder => false  // A route's size is its time, and hints never name F.
     else => true
   }
 }

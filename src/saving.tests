@@ -12,6 +12,7 @@ const logbook_path = "state/one-long-ladder/logbook"
 const up = "\x1b[A"
 const down = "\x1b[B"
 const right = "\x1b[C"
+const left = "\x1b[D"
 
 const carries_on = "She carries on where she left off."
 const unusable = "The logbook can't be used, so this game won't be saved."
@@ -55,7 +56,7 @@ fn route_of(tower: u64) -> Text {
       :up => up
       :down => down
       :right => right
-      :left => "\x1b[D"
+      :left => left
       :char(letter) => "{letter}"
       else => panic("no move has any other key")
     })
@@ -102,11 +103,11 @@ test "a game that's killed after a hint is resumed, and is still hinted" with sc
   set_time_limit(120s)
   scenarios.run(main.main, autostart: false, settings: on_machine, () => {
     first = start("2", "Time 0:00")
-    left = press(first, right.repeat(5) + "hu", "Undone")
+    undone = press(first, right.repeat(5) + "hu", "Undone")
     kill(first)
 
     game = start("2", carries_on)
-    expect screen(game).lines()[..22] == left.lines()[..22] and left.contains("Time 0:05")
+    expect screen(game).lines()[..22] == undone.lines()[..22] and undone.contains("Time 0:05")
     press(game, "uuuu", "Undone")
     finished = press(game, route_of(2), "Home in 8:47")
     expect finished.contains("★ ★ ☆") and finished.contains("with hints")
@@ -308,5 +309,32 @@ test "a logbook from before there was F has all of its games and bests" with sce
       "Tower 2   best 8:42 ★★☆ with hints",
       "",
     ]
+  })
+}
+
+test "F is saved as one move, with its time" with scenarios {
+  scenarios.run(main.main, autostart: false, settings: on_machine, () => {
+    first = start("2", "Time 0:00")
+    home = screen(first)
+    leveled = press(first, right.repeat(9) + "Ry{left}{left}dddddzzzf", "Time 0:13")
+    kill(first)
+
+    game = start("2", carries_on)
+    expect screen(game).lines()[..22] == leveled.lines()[..22]
+    expect leveled.contains("She's carrying the ladder level.")
+    press(game, "u", "She's carrying the ladder at 37°.")
+    expect_undos(game, 10, home)
+  })
+}
+
+test "a hint after F is saved too, and the finish counts all of F's time" with scenarios {
+  set_time_limit(120s)
+  scenarios.run(main.main, autostart: false, settings: on_machine, () => {
+    first = start("2", "Time 0:00")
+    press(first, "{left}{left}dddddzzzfh", "Hint: press ")
+    kill(first)
+
+    finished = press(start("2", carries_on), "u".repeat(11) + route_of(2), "Home in 8:55")
+    expect finished.contains("★ ★ ☆") and finished.contains("with hints")
   })
 }

@@ -21,6 +21,7 @@ pub type Move =
   | climb_down
   | drop_bag
   | gather_bag
+  | level_ladder
 
 // Why a move can't be made. If the ladder would hit masonry, the failure is a `Blocked`.
 pub table Refusal | message: Str {
@@ -30,6 +31,7 @@ pub table Refusal | message: Str {
   at_the_end      | "She's holding it by the very end."
   slides_sideways | "It's level, so it only slides left and right."
   slides_upright  | "It's upright, so it only slides up and down."
+  level_already   | "It's level already."
   unsupported     | "To lie flat, it needs a clear floor under each end."
   no_ledge        | "There's no ledge in reach for it to lean on at this angle."
   out_of_reach    | "She can't lift the ladder from here."
@@ -293,6 +295,7 @@ pub fn Scene.act(edit self, tower: Tower, move: Move) -> Slip? {
     :walk_right => @walk(tower, 1)
     :swing_anticlockwise => @swing(tower, :anticlockwise)
     :swing_clockwise => @swing(tower, :clockwise)
+    :level_ladder => @level_ladder(tower)
     :slide_left => @slide(tower, Point { x: -1, y: 0 })
     :slide_right => @slide(tower, Point { x: 1, y: 0 })
     :slide_up => @slide(tower, Point { x: 0, y: 1 })
@@ -377,6 +380,13 @@ fn Scene.swing(edit self, tower: Tower, spin: Spin) {
   prove if @stance is :carrying(spot) and is_held_at(old @ladder, spot) {
     is_held_by(@ladder, grip, spot)
   }
+}
+
+// Swings it all the way to level, or not at all.
+fn Scene.level_ladder(edit self, tower: Tower) {
+  grip = @grip()
+  if @ladder.tilt() == level { fail Refusal.level_already }
+  @ladder = handling.swung_level(tower, @ladder, grip)
 }
 
 // Feeds the ladder one rung through her hands, whichever way takes it more toward `way`.

@@ -36,6 +36,31 @@ test "it slides the way that the key points, as far as its end" {
   expect after(moat, "dddzzzzzzzzd") fails Refusal.slides_upright
 }
 
+const corbel = """
+  ..................
+  ............#.....
+  ..................
+  ..................
+  ..................
+  ..................
+  ..................
+  ..................
+  .H................
+  ##################
+  """
+
+test "it isn't leveled through a block, though it would end up clear and the other way is open" {
+  tower = tower_of(corbel)
+  upright = "dddddzzzzzzzz>>>>>>>"
+  expect after(corbel, "ddddd>>>>>>>").ladder.tilt() == level
+  expect after(corbel, upright + "x").ladder.tilt() == 7
+  expect after(corbel, upright + "zf").ladder.tilt() == level
+
+  var scene = after(corbel, upright)
+  expect scene.act(tower, :level_ladder) fails Blocked { block: at(12, 8) }
+  expect scene == after(corbel, upright)
+}
+
 const moat = """
   ..............#
   ..............#
@@ -117,6 +142,11 @@ test "a slip leaves each sandbag where it was" {
 test "she can't touch the sandbags or the ladder from a rung" {
   keys = each("b", "g", " ", "<")
   expect after(mossy_yard, lean_it + "b^" + keys) fails Refusal.on_the_ladder
+}
+
+test "she can't level a ladder that's leaning, that she's on, or that has fallen" {
+  keys = each("", "^", "^^^^^^")
+  expect after(mossy_yard, lean_it + keys + "f") fails Refusal.not_carrying
 }
 
 test "she climbs only from the foot or from the ledge" {

@@ -7,6 +7,7 @@ table move_for(key: Char) -> Move {
   '>'  => :walk_right
   'z'  => :swing_anticlockwise
   'x'  => :swing_clockwise
+  'f'  => :level_ladder
   'a'  => :slide_left
   'd'  => :slide_right
   'w'  => :slide_up

@@ -61,6 +61,58 @@ test "a swing that's blocked shows the block, and takes no time" {
   expect screen.contains("Clunk!") and screen.contains("><") and screen.contains("Time 0:01")
 }
 
+const carrying_level = "She's carrying the ladder level."
+
+// Returns the picture and the ladder's line.
+fn scene_rows(screen: Str) -> Text { screen.lines()[1..22].join("\n") }
+
+// Returns those rows after she has backed away from tower 2, and these keys are typed.
+fn scene_in_the_open(typed: Str) -> Text {
+  var player = Player.new(2)
+  scene_rows(player.press(left + left + typed))
+}
+
+test "F levels a ladder that's tilted right, and one U takes it back but for its time" {
+  var player = Player.new(2)
+  tilted = player.press(left + left + "dddddzzz")
+  expect ladder_row(tilted) == "She's carrying the ladder at 37°." and tilted.contains("Time 0:10")
+
+  leveled = player.press("f")
+  expect ladder_row(leveled) == carrying_level and leveled.contains("Time 0:13")
+  expect scene_rows(leveled) == scene_in_the_open("ddddd")
+
+  undone = player.press("u")
+  expect scene_rows(undone) == scene_rows(tilted) and undone.contains("Time 0:13")
+  again = player.press("F")
+  expect scene_rows(again) == scene_rows(leveled) and again.contains("Time 0:16")
+}
+
+test "a ladder that's tilted left comes out on her left, and an upright one on her right" {
+  var player = Player.new(2)
+  (typed, like) = each(("ddddd" + "z".repeat(10), "aaaaa"), ("aaaaa" + "x".repeat(8), "ddddd"))
+  leveled = player.press(left + left + typed + "f")
+  expect ladder_row(leveled) == carrying_level and leveled.contains("Time 0:23")
+  expect scene_rows(leveled) == scene_in_the_open(like)
+}
+
+test "F is refused if the ladder is level already, or she isn't holding it" {
+  var player = Player.new(2)
+  screen = player.press("f")
+  expect message_row(screen) == "It's level already." and screen.contains("Time 0:00")
+  expect message_row(player.press("u")) == "There's nothing to undo."
+  laid = player.press(" f")
+  expect message_row(laid) == "She isn't holding the ladder." and laid.contains("Time 0:01")
+}
+
+test "an F that's blocked partway shows the block, and changes nothing" {
+  var player = Player.new(2)
+  _ = player.press(left + left + "ddddd" + "z".repeat(8) + right.repeat(4))
+  (game, keeper) = (copy player.state.game, copy player.state.keeper)
+  screen = player.press("f")
+  expect message_row(screen).starts_with("Clunk!") and screen.contains("><")
+  expect player.state.game == game and player.state.keeper == keeper
+}
+
 test "she climbs as many rungs as the screen says, slips on the next, and can undo it" {
   var player = Player.new(u64(each(0..4)))
   (_, some(rest)) = player.reach_first_sandbag().cut_text("Holds to rung ") else panic("no number")
@@ -385,6 +437,21 @@ test "holding H down gives the same hint, and doesn't freeze the game" {
 test "a hint ends when she does something else" {
   var player = Player.new(3)
   expect player.press("h").contains("Hint: press →") and not player.press("z").contains("Hint:")
+}
+
+test "a hint doesn't name F, and F ends it" {
+  var player = Player.new(2)
+  expect player.press(left + left + "dddddzzzh").contains("Hint: press ")
+  expect player.state.outcome is :hinted(moves) and not moves.has(:level_ladder)
+  leveled = player.press("f")
+  expect ladder_row(leveled) == carrying_level and not leveled.contains("Hint:")
+}
+
+test "F ends a hint even in place of the one X that it names" {
+  var player = Player.new(2)
+  expect player.press(left + left + "dddddzh" + right.repeat(15)).contains("Hint: press X, then")
+  leveled = player.press("f")
+  expect ladder_row(leveled) == carrying_level and not leveled.contains("Hint:")
 }
 
 test "a hint sends her back for sandbags that she has wasted" {
