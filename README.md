@@ -13,6 +13,7 @@ It's best at 80 by 24 or larger, in a font that has Braille characters.
 | ← → | Walk |
 | ↑ ↓ | Climb a rung |
 | Z X | Swing the ladder anticlockwise or clockwise |
+| F | Swing it level, at a second for each Z or X that it saves |
 | W A S D | Slide it through her hands |
 | Space | Lean it, lay it flat or pick it up |
 | B G | Put a sandbag on its foot, or gather one |
@@ -24,12 +25,16 @@ It's best at 80 by 24 or larger, in a font that has Braille characters.
 
 While a game is under way, Shift-R asks first. Y drops that game, and any other key plays on. Ctrl-C always quits at once.
 
-Tilt the ladder toward a ledge, and a dotted line shows where it would lean. The line under the picture says how high it will hold, as in `Holds to rung 3 of 7`. A steeper angle, a rougher floor and sandbags all raise that number. The angle also decides which patch of floor the foot lands on, and a sandbag stays behind when she climbs, so the steepest lean isn't always the best. A move takes a second, and a slip takes a minute.
+Tilt the ladder toward a ledge, and a dotted line shows where it would lean. The line under the picture says how high it will hold, as in `Holds to rung 3 of 7`. A steeper angle, a rougher floor and sandbags all raise that number. The angle also decides which patch of floor the foot lands on, and a sandbag stays behind when she climbs, so the steepest lean isn't always the best. A move other than F takes a second, and a slip takes a minute.
+
+F brings the ladder's higher end down on the side that it's tilted toward, or on her right if it's upright. It takes as long as the presses of Z or X would, and one U takes it all back, though not its time. If masonry is in the way of any part of the swing, the ladder doesn't move.
 
 ## The logbook
 Each tower keeps its game under way, which is saved at every key, and its best finish. L lists them, and Enter there opens a tower. Once H has shown a route, that game earns two stars at most, and any finish without hints beats it.
 
 The logbook is in the folder `one-long-ladder` under XDG_STATE_HOME, or else in `~/.local/state/one-long-ladder`. If it's damaged, can't be read or written, or is held by another running copy, the game says that it can't be used. The rest of that run is unsaved, so Q and Shift-N ask first too.
+
+Quitting or killing the game loses nothing, but a power cut may lose the last moves. A logbook over 64 MiB can't be used. That's about 16,000 towers that each have 500 moves under way.
 
 A damaged logbook is left untouched. **To start afresh,** quit the game, and remove that folder or move it elsewhere. The new logbook has no games and no bests.
 

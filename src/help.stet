@@ -14,6 +14,7 @@ const story = """
 const controls = """
   ← →      walk                 Z X      swing the ladder
   ↑ ↓      climb a rung         W A S D  slide it through your hands
+  F        level it, at a second for each Z or X that it saves
   Space    lean it, lay it flat or pick it up
   B G      put a sandbag on its foot, or gather one
   U        undo                 H        hint
@@ -22,8 +23,8 @@ const controls = """
   """
 
 const costs = """
-  A move takes a second, and a slip a minute. After a hint, a game earns
-  two stars at most, and any finish without hints beats it.
+  A move other than F takes a second, and a slip a minute. After a hint, a
+  game earns two stars at most, and any finish without hints beats it.
   Esc closes this.
   """
 

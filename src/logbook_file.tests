@@ -116,3 +116,11 @@ test "a long run's changes are folded in as it goes" {
   expect file.start > 100 and file.end - file.start < max_change_bytes
   expect_on_disk(changes)
 }
+
+test "a logbook over 64 MiB can't be used" {
+  _ = write(sample())
+  Fs.files[name].grow_to(64 * 1024 * 1024, 0)
+  expect_on_disk(sample())
+  Fs.files[name].push(0)
+  expect open("state") fails io.Error { reason: :too_large, .. }
+}

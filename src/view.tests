@@ -470,6 +470,8 @@ test "the help fits the screen, and takes the keys until it's closed" {
   expect screen.contains("Reach the weathervane, and then") and screen.contains("Esc closes this.")
   expect screen.contains("After a hint") and screen.contains("two stars at most")
   expect screen.contains("L        the logbook")
+  expect screen.contains("F        level it, at a second for each Z or X that it saves")
+  expect screen.contains("╭ One Long Ladder") and screen.contains("╯")
   expect not player.press("q").contains("Esc closes") and not player.session.has_quit()
   expect player.state.game.seconds == 0
 }
