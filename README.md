@@ -41,8 +41,9 @@ A damaged logbook is left untouched. **To start afresh,** quit the game, and rem
 ## What's proved
 These hold in any tower, after any moves and undos. They cover calls that return, so that the game never panics or hangs is only tested.
 
-- **The ladder never passes through masonry.** It starts clear of the game's own tower. Each move leaves it alone, shifts it or swings it a notch, and a slip is a chain of those. No point of it is in a block at any instant on the way, or where it ends up. That it's refused only when it really would hit is tested, against a model.
+- **The ladder never passes through masonry.** It starts clear of the game's own tower. Each move leaves it alone, shifts it or swings it a notch, and F or a slip is a chain of those. No point of it is in a block at any instant on the way, or where it ends up. That it's refused only when it really would hit is tested, against a model.
 - **The ladder is the same length at every angle.**
+- **F levels the ladder in her hands, at a second a notch.** She stays where she is and keeps the same rung, and the higher end comes out on the side that it was tilted toward, or on her right if it was upright. It's always refused if she isn't carrying the ladder or it's level already, and otherwise only for masonry. No route that the search finds, for a par or a hint, has F in it. That masonry stops F just when it would stop Z or X is only tested.
 - **The highest rung is right.** The forces balance within the floor's grip on every rung up to that number, and on none between it and the ledge. She slips just when she steps above it, from either end, and it can't change while she's on the ladder. The weights and grips are the code's own, and a test compares them with a separate copy.
 - **That number is for the ladder where it really stands.** It uses the ladder's own angle, the floor under its foot, the sandbags in that block, and a ledge whose corner it meets to within 1/2210 of a block. Setting it down gives just what was previewed. That a lean is found when there is one is only tested, and the forces ignore anything else that the ladder touches.
 - **The line under the picture begins with that number,** whenever the ladder is leaning or would lean, even just after a slip. The picture's digit is the number for the lean that it marks, and of the rungs below the ledge, just those up to the number that it's given get the safe color. Choosing that lean and number, and getting any of it onto the screen, are only tested.
@@ -63,4 +64,4 @@ These hold in any tower, after any moves and undos. They cover calls that return
 Each tower is played through to the finish, by the game's own moves and without a slip, before it's shown. That it has a floor at home, and room there for her and the ladder, is checked at the start of each game.
 
 ## What's only tested
-Besides what's named above: which key does what, which of several places the ladder is set down in, how far it skids, the hints, the advice, the rest of the screen, the logbook's file and the order of its towers, and that the generator finds a tower. The tests wander at random through real towers and jumbled yards and compare each scene with a model, read the digit and the rungs' colors back off the picture, answer the question with each key, read the heading and the message at each width, and play a whole tower in the built program. For the logbook, they compare it with a model, damage each byte of a file, run two copies at once, kill the program or fail the disk as it writes, and time it with 1,000 towers logged. A hint's search fetches sandbags that she has left about, but doesn't try every way to place them, so it could still miss a route.
+Besides what's named above: which key does what, which of several places the ladder is set down in, how far it skids, the hints, the advice, the rest of the screen, the logbook's file and the order of its towers, and that the generator finds a tower. The tests wander at random through real towers and jumbled yards and compare each scene with a model, read the digit and the rungs' colors back off the picture, compare F with pressing Z or X, compare six towers and their hints with those from before there was F, answer the question with each key, read the heading and the message at each width, and play a whole tower in the built program. For the logbook, they compare it with a model, open two that were written before there was F, damage each byte of a file, run two copies at once, kill the program or fail the disk as it writes, and time it with 1,000 towers logged. A hint's search fetches sandbags that she has left about, but doesn't try every way to place them, so it could still miss a route.

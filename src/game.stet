@@ -1,4 +1,5 @@
 // One attempt at a tower: the scene, the clock and undo.
+import ./geometry { notches_between }
 import ./handling { is_held_at }
 import ./ruin { Ruin }
 import ./scene { Move, Scene, Slip, can_reach }
@@ -59,7 +60,8 @@ spec fn course_of(tower: Tower, steps: [Step]) -> Course? {
       Course {
         scene,
         earlier: before.earlier + [before.scene],
-        seconds: before.seconds + if has_slipped { 60 } else { 1 },
+        seconds: before.seconds
+          + if has_slipped { 60 } else { presses_for(move, before.scene, scene) },
         slips: before.slips + if has_slipped { 1 } else { 0 },
       }
     }
@@ -68,6 +70,15 @@ spec fn course_of(tower: Tower, steps: [Step]) -> Course? {
       scene: try before.earlier.last(),
       earlier: before.earlier[..before.earlier.size - 1],
     }
+  }
+}
+
+// F stands for each press of Z or X between the two angles.
+spec fn presses_for(move: Move, before: Scene, after: Scene) -> Int {
+  if move is :level_ladder {
+    notches_between(before.ladder.heading, after.ladder.heading)
+  } else {
+    1
   }
 }
 
@@ -201,7 +212,8 @@ pub fn Game.play(edit self, move: Move) -> Slip? {
   claim if fails { identical(self, old self) }
   claim if succeeds { @earlier == old @earlier + [old @scene] }
   claim if succeeds {
-    @seconds == old @seconds + if result is not none { 60 } else { 1 }
+    @seconds
+      == old @seconds + if result is not none { 60 } else { presses_for(move, old @scene, @scene) }
   }
 
   claim if succeeds {

@@ -33,6 +33,11 @@ pub fn turned(heading: Heading, spin: Spin) -> Heading {
   (heading + spin.notches).floor_mod(full_turn)
 }
 
+// The fewest swings that lead from one heading to the other.
+pub spec fn notches_between(from: Heading, to: Heading) -> Int {
+  min((to - from).abs(), full_turn - (to - from).abs())
+}
+
 table first_quadrant(notches: Int) -> (Int, Int) {
   0    => (2210, 0)
   1    => (2142, 544)

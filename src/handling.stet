@@ -1,7 +1,11 @@
 // Setting the ladder down, picking it up, and how it falls.
 import ./footing { Bags, Footing, Rise, Rung, Slope }
-import ./geometry { Point, Spin, block_size, direction, half_turn, level, upright }
-import ./ladder { Ladder, Offset, half_length, is_clear_move, place_of, upward }
+import ./geometry {
+  Point, Spin, block_size, direction, full_turn, half_turn, level, notches_between, upright,
+}
+import ./ladder {
+  Ladder, Offset, half_length, is_clear, is_clear_move, is_clear_turn, place_of, turns_join, upward,
+}
 import ./tower { Floor, Spot, Tower }
 
 // How many blocks the ladder may travel between her hands and where it rests.
@@ -159,11 +163,44 @@ pub fn pick_up(tower: Tower, ladder: Ladder, spot: Spot) -> Ladder? {
   options.min_by(held => distance_moved(ladder, held))
 }
 
+// Says that the ladder swings level about the rung at `grip`, and is never in masonry. The end that
+// was higher comes out on the side that it was tilted toward, or on the right if it was upright.
+pub spec fn is_leveled(tower: Tower, from: Ladder, to: Ladder, grip: Offset) -> Bool {
+  step = direction(to.heading)
+  toward_top = if direction(from.heading).y > 0 { step.x } else { -step.x }
+  step.y == 0
+    and (toward_top > 0) == (upward(from).x >= 0)
+    and is_clear(tower, to)
+    and (is_clear_turn(tower, from, to, grip) or is_clear_turn(tower, to, from, grip))
+}
+
 // Returns the ladder once it has swung level about the rung at `grip`, a notch at a time.
 pub fn swung_level(tower: Tower, ladder: Ladder, grip: Offset) -> Ladder {
+  proved require ladder.tilt() != level
+  claim if succeeds {
+    is_leveled(tower, ladder, result, grip)
+      and notches_between(ladder.heading, result.heading) == ladder.way_to_level().1
+  }
+
   (spin, notches) = ladder.way_to_level()
   var swung = ladder
-  for _ in 0..notches { swung.swing(tower, grip, spin) }
+  for done in 0..notches {
+    invariant swung.heading == (ladder.heading + done * spin.notches).floor_mod(full_turn)
+    invariant if done == 0 {
+      swung == ladder
+    } else {
+      is_clear(tower, swung) and match spin {
+        :anticlockwise => is_clear_turn(tower, ladder, swung, grip)
+        :clockwise => is_clear_turn(tower, swung, ladder, grip)
+      }
+    }
+
+    spec before = swung
+    swung.swing(tower, grip, spin)
+    proof turns_join(tower, ladder, before, swung, grip)
+    proof turns_join(tower, swung, before, ladder, grip)
+  }
+
   swung
 }
 

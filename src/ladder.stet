@@ -101,6 +101,29 @@ pub spec fn is_clear_move(tower: Tower, from: Ladder, to: Ladder) -> Bool {
       or is_clear_swing(tower, to, from))
 }
 
+// Says that the ladder turns anticlockwise about a rung, by a right angle at most, and is in
+// masonry at no notch and nowhere between them.
+pub spec fn is_clear_turn(tower: Tower, from: Ladder, to: Ladder, offset: Offset) -> Bool {
+  opaque
+  notches = (to.heading - from.heading).floor_mod(full_turn)
+  notches <= upright and any pivot: Point {
+    has_rung_at(from, offset, pivot) and has_rung_at(to, offset, pivot) and every heading: Heading {
+      if (heading - from.heading).floor_mod(full_turn) < notches {
+        is_clear_notch(tower, pivot, offset, heading)
+      }
+    }
+  }
+}
+
+spec fn is_clear_notch(tower: Tower, pivot: Point, offset: Offset, from: Heading) -> Bool {
+  opaque
+  every point: Exact {
+    if is_in_masonry(point, tower) {
+      not is_swung_over(point, pivot, offset, from, (from + 1) % full_turn)
+    }
+  }
+}
+
 // Puts a ladder into the world, at the start of a game.
 pub fn Ladder.new(tower: Tower, middle: Point, heading: Heading) -> Ladder {
   claim if succeeds {
@@ -219,6 +242,12 @@ pub fn Ladder.swing(edit self, tower: Tower, offset: Offset, spin: Spin) {
   }
 
   claim if succeeds { is_clear_move(tower, old self, self) }
+  claim if succeeds {
+    match spin {
+      :anticlockwise => is_clear_turn(tower, old self, self, offset)
+      :clockwise => is_clear_turn(tower, self, old self, offset)
+    }
+  }
 
   spec from = self
   pivot = @point_at(offset)
@@ -236,6 +265,24 @@ pub fn Ladder.swing(edit self, tower: Tower, offset: Offset, spin: Spin) {
   spec later = if spin is :anticlockwise { self } else { from }
   prove is_clear_about(tower, earlier, later, pivot, offset)
   proof clear_around_swing(tower, earlier, later, pivot, offset)
+  proof swing_is_a_turn(tower, earlier, later, pivot, offset)
+}
+
+proof fn swing_is_a_turn(tower: Tower, from: Ladder, to: Ladder, pivot: Point, offset: Offset) {
+  require to.heading == (from.heading + 1) % full_turn
+  require is_clear_about(tower, from, to, pivot, offset)
+  claim is_clear_turn(tower, from, to, offset)
+
+  prove is_clear_notch(tower, pivot, offset, from.heading)
+}
+
+// Two turns about the same rung make one, if that's still a right angle at most.
+pub proof fn turns_join(tower: Tower, from: Ladder, via: Ladder, to: Ladder, offset: Offset) {
+  claim if is_clear_turn(tower, from, via, offset)
+      and is_clear_turn(tower, via, to, offset)
+      and (to.heading - from.heading).floor_mod(full_turn) <= upright {
+    is_clear_turn(tower, from, to, offset)
+  }
 }
 
 proof fn clear_after_shift(tower: Tower, from: Ladder, to: Ladder) {

@@ -33,6 +33,10 @@ fn position_of(scene: Scene, most_carried: Bags) -> Position {
 // earlier visit, and the move from there.
 data Visit { scene: Scene, most_carried: Bags, way_in: (Size, Move)? }
 
+spec fn never_levels(visits: [Visit]) -> Bool {
+  every visit in visits { visit.way_in is not some((_, :level_ladder)) }
+}
+
 fn is_worth_trying(scene: Scene, move: Move) -> Bool {
   match move {
     :drop_bag => scene.lean() is some(lean) and scene.highest_rung(lean) < lean.top
@@ -49,8 +53,12 @@ fn after(tower: Tower, scene: Scene, move: Move) -> Scene? {
 }
 
 fn moves_to(visits: [Visit], last: Size) -> List<Move> {
+  claim if never_levels(visits) { not result.has(:level_ladder) }
+
   var moves = List<Move>(), at = last
   while visits[at].way_in is some((earlier, move)) {
+    invariant if never_levels(visits) { not moves.has(:level_ladder) }
+
     moves.push(move)
     at = earlier
   }
@@ -60,11 +68,15 @@ fn moves_to(visits: [Visit], last: Size) -> List<Move> {
 
 // Returns moves that finish the game from `start` without a slip, if it finds any.
 pub fn find(tower: Tower, start: Scene) -> List<Move>? {
+  claim if result is some(moves) { not moves.has(:level_ladder) }
+
   carried = start.bags_in_hand()
   var visits: List<Visit> = [Visit { scene: start, most_carried: carried, way_in: none }]
   var most_bags = Map.of_pairs([(position_of(start, carried), carried)])
   var at: Size = 0
   while at < visits.size {
+    invariant never_levels(visits)
+
     scene = visits[at].scene
     if scene.is_finished(tower) { return moves_to(visits, at) }
     for move in Move.all {

@@ -1,10 +1,11 @@
 // Where the steeplejack and her things are, and what each of her moves does.
 import ./footing { Bags, Footing, Rung, bag_count }
-import ./geometry { Point, Spin, block_size, direction, level }
+import ./geometry { Point, Spin, block_size, direction, level, notches_between }
 import ./handling {
-  Lean, Rest, bridges, hands_at, has_room_on, is_clear_fall, is_held_at, is_held_by, spot_of,
+  Lean, Rest, bridges, hands_at, has_room_on, is_clear_fall, is_held_at, is_held_by, is_leveled,
+  spot_of,
 }
-import ./ladder { Blocked, Ladder, Offset, half_length, is_clear, is_clear_move, place_of }
+import ./ladder { Blocked, Ladder, Offset, half_length, is_clear, is_clear_move, place_of, upward }
 import ./tower { Spot, Tower }
 
 pub type Move =
@@ -218,8 +219,30 @@ pub fn Scene.act(edit self, tower: Tower, move: Move) -> Slip? {
   claim if succeeds {
     match result {
       some(slip) => is_clear_fall(tower, old @ladder, slip.poses, @ladder)
+      none if move is :level_ladder => any grip: Offset {
+        is_leveled(tower, old @ladder, @ladder, grip)
+      }
       none => @ladder == old @ladder or is_clear_move(tower, old @ladder, @ladder)
     }
+  }
+
+  // F turns it about the rung that's in her hands. Only masonry stops it, if there's anything to
+  // do.
+  claim if move is :level_ladder {
+    match old @stance {
+      :carrying(_) if upward(old @ladder).y == 0 => fails Refusal.level_already
+      :carrying(spot) => fails Blocked
+        or (succeeds and @stance == old @stance and every grip: Offset {
+          if is_held_by(old @ladder, grip, spot) {
+            is_held_by(@ladder, grip, spot) and is_leveled(tower, old @ladder, @ladder, grip)
+          }
+        })
+      else => fails Refusal.not_carrying
+    }
+  }
+
+  claim if succeeds and move is :level_ladder {
+    notches_between((old @ladder).heading, @ladder.heading) == (old @ladder).way_to_level().1
   }
 
   // She gets about only a step or a rung at a time, or by falling.
@@ -384,9 +407,14 @@ fn Scene.swing(edit self, tower: Tower, spin: Spin) {
 
 // Swings it all the way to level, or not at all.
 fn Scene.level_ladder(edit self, tower: Tower) {
+  claim if (old self).is_sound(tower) { @is_sound(tower) }
+
   grip = @grip()
   if @ladder.tilt() == level { fail Refusal.level_already }
   @ladder = handling.swung_level(tower, @ladder, grip)
+  prove if @stance is :carrying(spot) and is_held_at(old @ladder, spot) {
+    is_held_by(@ladder, grip, spot)
+  }
 }
 
 // Feeds the ladder one rung through her hands, whichever way takes it more toward `way`.
