@@ -198,6 +198,8 @@ pub fn swung_level(tower: Tower, ladder: Ladder, grip: Offset) -> Ladder {
     spec before = swung
     swung.swing(tower, grip, spin)
     proof turns_join(tower, ladder, before, swung, grip)
+
+    // A clockwise turn is the anticlockwise one back, so its new notch joins on at the start.
     proof turns_join(tower, swung, before, ladder, grip)
   }
 

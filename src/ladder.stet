@@ -272,8 +272,6 @@ proof fn swing_is_a_turn(tower: Tower, from: Ladder, to: Ladder, pivot: Point, o
   require to.heading == (from.heading + 1) % full_turn
   require is_clear_about(tower, from, to, pivot, offset)
   claim is_clear_turn(tower, from, to, offset)
-
-  prove is_clear_notch(tower, pivot, offset, from.heading)
 }
 
 // Two turns about the same rung make one, if that's still a right angle at most.
