@@ -254,6 +254,43 @@ test "a power cut loses nothing from an earlier run that was quit" with scenario
   })
 }
 
+fn logbook_bytes() -> List<u8> {
+  scenarios.read_file_bytes(logbook_path) else panic("there's no logbook")
+}
+
+fn zero_logbook(first: Size, last: Size) {
+  var contents = logbook_bytes()
+  for at in first..=last { contents[at] = 0 }
+  scenarios.write_file(logbook_path, contents)
+}
+
+test "zeros among the moves since the last quit cost only those, but earlier ones are damage"
+    with scenarios {
+  set_time_limit(120s)
+  scenarios.run(main.main, autostart: false, settings: on_machine, () => {
+    quit(start("4", "Time 0:00"), route_of(4) + "q")
+    cut_off = start("2", "Time 0:00")
+    press(cut_off, (right + left).repeat(150), "Time 5:00")
+    kill(cut_off)
+    zero_logbook(4096, 8191)
+
+    game = start("4", "Time 0:00")
+    expect not screen(game).contains(unusable)
+    expect press(game, "l", "Logbook").lines()[1..4]
+      == ["Tower 2   under way at 1:59", "Tower 4   best 7:27 ★★★", ""]
+    press(game, "\r" + right, "Time 2:00")
+    kill(game)
+    quit(start("2", "Time 2:00"))
+
+    zero_logbook(20, 29)
+    damaged = logbook_bytes()
+    unsaved = start("2", unusable)
+    expect screen(unsaved).contains("Time 0:00")
+    quit(unsaved, right + "qy")
+    expect logbook_bytes() == damaged
+  })
+}
+
 // The version before F wrote this, in tower 2: →×5 and Q, and then →, U, → and a kill.
 const old_walk = "648a3be6 gavtYgKCOBROleCDsYkBnVyrAGXBXxjA4j7BXxjA4j7BXxjA4j7BXxjA4j7BXxjA4j4F\n"
   + "f104d46f gqUQry4CwzunwV8YwOI+BgA=\n"
