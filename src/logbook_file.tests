@@ -67,19 +67,61 @@ test "a kill partway through a line loses just that change, and more can be adde
   expect_on_disk(sample() + [walk(2, 1)])
 }
 
-test "a wrong byte in any whole line is damage, and the file is left untouched" {
+test "a wrong byte is damage if it was there at the last quit, and otherwise ends the changes" {
   var file = write(sample())
-  if each(false, true) { file.compact() }
+  file.compact()
+  added = sample().first_items(each(0, 7))
+  _ = write(added)
   sound = copy Fs.files[name]
-  for at in 0..sound.size - 1 {
+  for at in 0..sound.size {
     for wrong in [sound[at] ^ 1, sound[at] ^ 0x20, 0, '\n'] {
       if wrong == sound[at] { continue }
-      var damaged = copy sound
-      damaged[at] = wrong
-      Fs.files[name] = damaged
-      expect open("state") fails Damaged {}
-      expect Fs.files[name] == damaged
+      var spoiled = copy sound
+      spoiled[at] = wrong
+      Fs.files[name] = spoiled
+      match sound[..at].count(byte => byte == '\n') {
+        0 => expect open("state") fails Damaged {}
+        lines => expect_on_disk(sample() + added[..lines - 1])
+      }
+
+      expect Fs.files[name] == spoiled
     }
+  }
+}
+
+test "a run of any length adds nothing that has to be sound" {
+  set_time_limit(120s)
+  changes = List.filled_by(40_000, turn => walk(u64(turn / 5000), turn))
+  _ = write(changes)
+  expect_on_disk(changes)
+  Fs.files[name][100] = 0
+  expect_on_disk(changes[..1])
+}
+
+// One run of the program, which ends in a power cut. The seed decides what that loses.
+data Run { moves: u8, quits_first: Bool, seed: u8 }
+
+test "power cuts leave all that was there at the last quit, and the start of what came after" (
+  runs: [Run; 4],
+) {
+  Fs.garbles_torn_writes = each(false, true)
+  var changes = List<Change>(), quit_with = 0
+  for number, run in runs {
+    // The lines are all of one length, so that an old one could pass for a new one's successor.
+    added = List.filled_by(run.moves % 64, turn => walk(u64(number), turn))
+    var file = write(added)
+    changes.extend(added)
+    if run.quits_first {
+      file.compact()
+      quit_with = changes.size
+    }
+
+    Disk.restart(run.seed)
+    found = open("state").1
+    kept = found.towers().sum(tower => found.game(tower)?.steps.size else 0)
+    expect quit_with <= kept <= changes.size
+    changes.truncate(kept)
+    expect_on_disk(changes)
   }
 }
 
@@ -91,11 +133,14 @@ test "a compacted file that's cut anywhere is damaged" {
   expect open("state") fails Damaged {}
 }
 
-test "a line with the right checksum is still damage if it holds anything else" {
+test "a line with the right checksum is still spoiled if it holds anything else" {
   empty = line_of(bytes.encode(Logbook.new()))
   change = line_of(bytes.encode(walk(2, 1)))
-  Fs.files[name] = each(line_of("rubbish"), change, empty + empty, empty + "\n").into_bytes()
+  Fs.files[name] = each(line_of("rubbish"), change).into_bytes()
   expect open("state") fails Damaged {}
+
+  Fs.files[name] = (empty + change + each(line_of("rubbish"), empty, "\n") + change).into_bytes()
+  expect_on_disk([walk(2, 1)])
 }
 
 test "damage that's done while it's open isn't written over" {
@@ -107,14 +152,6 @@ test "damage that's done while it's open isn't written over" {
 
   io.remove(name)
   expect file.add(walk(2, 1)) fails io.Error { reason: :missing, .. }
-}
-
-test "a long run's changes are folded in as it goes" {
-  set_time_limit(120s)
-  changes = List.filled_by(40_000, turn => walk(u64(turn / 5000), turn))
-  file = write(changes)
-  expect file.start > 100 and file.end - file.start < max_change_bytes
-  expect_on_disk(changes)
 }
 
 test "a logbook over 64 MiB can't be used" {

@@ -254,6 +254,45 @@ test "a power cut loses nothing from an earlier run that was quit" with scenario
   })
 }
 
+test "whenever the power fails, the logbook opens, with what it had at the last quit"
+    with scenarios {
+  set_time_limit(300s)
+  scenarios.run(main.main, autostart: false, settings: on_machine, () => {
+    quit(start("99", "Time 0:00"), right + "q")
+    simulate(only: [:crash, :power_loss], () => {
+      game = start_command("99", has_terminal: true)
+      game.type_text((right + left).repeat(8) + "q")
+      scenarios.wait(1s)
+      kill(game)
+    })
+
+    resumed = screen(start("99", "Time"))
+    expect not resumed.contains(unusable) and seconds_on(resumed) is some(1..=17)
+  })
+}
+
+test "what was saved before a write failed is as safe as any, once she has quit" with scenarios {
+  scenarios.run(main.main, autostart: false, settings: on_machine, () => {
+    game = start("99", "Time 0:00")
+    press(game, right.repeat(2), "Time 0:02")
+    size = logbook_bytes().size
+    main_host().edit_disk((edit disk) => disk.max_file_size = size + 5)
+    press(game, right, unusable)
+
+    // With no room at all, the file can't be rewritten either.
+    has_room = each(false, true)
+    if not has_room { main_host().edit_disk((edit disk) => disk.max_file_size = 0) }
+    quit(game, "qy")
+    scenarios.power_loss()
+    kill(start("99", "Time 0:02"))
+    if has_room {
+      last = logbook_bytes().size - 2
+      zero_logbook(last, last)
+      _ = start("99", unusable)
+    }
+  })
+}
+
 fn logbook_bytes() -> List<u8> {
   scenarios.read_file_bytes(logbook_path) else panic("there's no logbook")
 }
