@@ -20,6 +20,7 @@ None.
 14. Tests never touch the player's own logbook.
 15. A tower's number always gives the same tower, par, rung numbers and hints, in every version.
 16. A logbook that an earlier version wrote opens with all of its games and bests.
+17. A power cut never makes the logbook unusable, or costs anything that was in it when the game was last quit.
 
 ## Other rules
 - The ladder is 10 blocks long, with a rung at each block. It's held at one of 32 angles, by a rung or an end, two blocks above her feet.
@@ -54,5 +55,5 @@ None.
 - L opens the logbook's page, except from the help or a question. It lists each tower that has a best or a game under way, last played first, with the top row selected. ↑ and ↓ stop at the ends, and Enter opens that tower, even the one that's open already. Esc, L or Q closes the page, and leaves the game and its message as they were. No other key but Ctrl-C acts there, not even Ctrl-Z.
 - With 1,000 towers logged, starting and opening the page each take under a second. Held keys don't lag.
 - If the logbook is damaged, is over 64 MiB, can't be read or written, or is held by another running copy, the rest of that run is unsaved, and its notices name no best. So is a run with neither XDG_STATE_HOME nor HOME.
-- A last change that's only partly in the file, as a kill or a full disk may leave it, isn't damage, and is dropped. A saved game that can't be played again is damage, and is found when its tower opens. Damage that's done during a run is found at the next write if the file has gone or changed size, and otherwise at the next start.
+- A change is spoiled if its line is cut short, fails its checksum or holds anything but a change. A saved game whose lines are all sound but that can't be played again is damage, which no power cut can do, and is found when its tower opens. Damage that's done during a run is found at the next write if the file has gone or changed size, and otherwise at the next start.
 - `The logbook can't be used, so this game won't be saved.` shows when that's found, when a tower opens or starts over, and for L. It covers any other message but a question, until she tries a move, an undo or a hint. When a write has just failed, repeating her last move or undo doesn't clear it, so a held key can't hide it.

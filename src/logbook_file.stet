@@ -1,16 +1,14 @@
 // Keeps the logbook on disk, in one file of lines that each have a checksum.
 //
-// The first line is a whole logbook, and is only ever written by replacing the file. Each line
-// after it is a change, which is quick enough to add at every key. A kill can leave only part of
-// the last of those, which has no newline and is ignored. Anything else that's wrong is damage.
+// The first line is the whole logbook as it was at the last quit. It's only ever written by
+// replacing the file, so anything that's wrong with it is damage. Each line after it is a change,
+// which is quick enough to add at every key. A power cut can spoil any of those, so the changes end
+// at the first that isn't sound.
 import bytes
 import codec
 import crc
 import io
 import ./logbook { Change, Logbook }
-
-// Past this, the changes are folded into the first line, so that starting stays quick.
-const max_change_bytes = 1 << 20
 
 // A larger file is neither read nor written, since one of any size could use up the memory.
 const max_file_bytes = 64 << 20
@@ -18,7 +16,7 @@ const max_file_bytes = 64 << 20
 pub data Damaged {}
 
 // Whoever uses this has to hold the folder's lock. The changes lie between `start` and `end`, and
-// anything from there to `size` is part of a line.
+// anything from there to `size` is spoiled.
 pub type LogbookFile { path: Path, start: Size, end: Size, size: Size }
 
 // Makes the folder if it's missing, and fails at once if another copy of the program has it.
@@ -37,35 +35,48 @@ pub fn open(folder: Path) -> (LogbookFile, Logbook) {
 fn load(path: Path) -> (LogbookFile, Logbook) {
   // Opening it to write finds out now if that's denied.
   contents = io.open_to_write(path, create: false).read_all(max_file_bytes)
-  (lines, some(_)) = contents.cut_last('\n') else fail Damaged {}
-  (first, rest) = lines.cut('\n')
-  var logbook = bytes.try_decode<Logbook>(record_in(first)) else fail Damaged {}
-  if rest is some(changes) {
-    for line in changes.split('\n') {
-      logbook.apply(bytes.try_decode<Change>(record_in(line)) else fail Damaged {})
-    }
+  (first, some(rest)) = contents.cut('\n') else fail Damaged {}
+  whole = record_in(first) else fail Damaged {}
+  var logbook = bytes.try_decode<Logbook>(whole) else fail Damaged {}
+  var unread = rest
+  while unread.cut('\n') is (line, some(after)) {
+    record = record_in(line) else break
+    logbook.apply(bytes.try_decode<Change>(record) else break)
+    unread = after
   }
 
-  (LogbookFile { path, start: first.size + 1, end: lines.size + 1, size: contents.size }, logbook)
+  size = contents.size
+  (LogbookFile { path, start: first.size + 1, end: size - unread.size, size }, logbook)
 }
 
 // Once this returns, the change survives a kill. It isn't synced, as that would make held keys lag.
 pub fn LogbookFile.add(edit self, change: Change) {
-  if @end - @start > max_change_bytes { @compact() }
-
   // It's opened each time, to notice if it has been removed or replaced.
   file = io.open_to_write(@path, create: false)
   if file.size() != @size { fail Damaged {} }
   line = line_of(bytes.encode(change))
   if line.size > max_file_bytes - @end { fail file.error(:too_large) }
-  if @end < @size { file.resize(@end) }
-  file.write_at(@end, line)
+
+  // Without the sync, another power cut could bring back the dropped changes, after the new ones.
+  if @end < @size {
+    file.resize(@end)
+    file.sync()
+  }
+
+  file.write_at(@end, line) catch e {
+    @size = file.size()  // Part of the line may be there.
+    fail e
+  }
+
   @end += line.size
   @size = @end
 }
 
-// Folds the changes into the first line. After that, even a file that's been cut short shows as
-// damaged. It reads the file again, so that it never writes over damage.
+// Once this returns, the changes survive a power cut too.
+pub fn LogbookFile.sync(self) { io.open_to_write(@path, create: false).sync() }
+
+// Folds the changes into the first line, when the game is quit. After that, even a file that's been
+// cut short shows as damaged. It reads the file again, so that it never writes over damage.
 pub fn LogbookFile.compact(edit self) {
   if @start == @size { return }
   (found, logbook) = load(@path)
@@ -82,8 +93,8 @@ fn line_of(record: [u8]) -> Text {
   "{checksum(text)} {text}\n"
 }
 
-fn record_in(line: [u8]) -> List<u8> {
-  (sum, some(text)) = line.cut(' ') else fail Damaged {}
-  if sum != checksum(text).bytes { fail Damaged {} }
-  codec.from_base64(text) else fail Damaged {}
+fn record_in(line: [u8]) -> List<u8>? {
+  (sum, some(text)) = line.cut(' ') else return none
+  if sum != checksum(text).bytes { return none }
+  codec.from_base64(text)
 }

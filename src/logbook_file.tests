@@ -92,9 +92,10 @@ test "a wrong byte is damage if it was there at the last quit, and otherwise end
 test "a run of any length adds nothing that has to be sound" {
   set_time_limit(120s)
   changes = List.filled_by(40_000, turn => walk(u64(turn / 5000), turn))
-  _ = write(changes)
+  second_change = write(changes[..1]).size
+  _ = write(changes[1..])
   expect_on_disk(changes)
-  Fs.files[name][100] = 0
+  Fs.files[name][second_change] = 0
   expect_on_disk(changes[..1])
 }
 
@@ -123,6 +124,15 @@ test "power cuts leave all that was there at the last quit, and the start of wha
     changes.truncate(kept)
     expect_on_disk(changes)
   }
+}
+
+test "changes that were dropped don't come back after another power cut" {
+  file = write([walk(2, 1), walk(2, 2), walk(2, 3)])
+  io.open_to_write(name).write_at(file.start, [0])
+  file.sync()
+  _ = write([walk(3, 1)])
+  Disk.restart(each(0..32))
+  expect open("state").1.towers() is [] | [3]
 }
 
 test "a compacted file that's cut anywhere is damaged" {

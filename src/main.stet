@@ -27,7 +27,7 @@ const random_towers = 100_000
 const time_to_stop = 5s
 
 // `file` is none if the logbook couldn't be opened.
-type State { app: App, file: LogbookFile? }
+type State { app: App, file: LogbookFile?, has_write_failed: Bool = false }
 
 // Returns none if it's damaged, can't be read or written, or is held by another copy.
 fn open_logbook() -> (io.Lock, LogbookFile, Logbook)? {
@@ -45,7 +45,22 @@ fn open_logbook() -> (io.Lock, LogbookFile, Logbook)? {
 fn State.save(edit self) {
   edit file = @file else return
   for change in @app.take_unwritten() {
-    file.add(change) catch _ { return @app.stop_saving() }
+    file.add(change) catch _ {
+      @has_write_failed = true
+      return @app.stop_saving()
+    }
+  }
+}
+
+// Makes all that's in the file safe from a power cut, even if the run ended unsaved.
+fn State.close_logbook(edit self) {
+  edit file = @file else return
+  file.sync() catch _ {}
+
+  // A run that's unsaved for any other reason found the logbook damaged, so it's left untouched.
+  // Every change is in the file already, so nothing is lost if this fails.
+  if @app.keeper.is_saving() or @has_write_failed {
+    file.compact() catch _ {}
   }
 }
 
@@ -80,11 +95,7 @@ pub fn main() -> u8 {
     return io.report(1, "one-long-ladder: can't use the terminal: {e}")
   }
 
-  // Every change is in the file already, so nothing is lost if this fails.
-  if state.app.keeper.is_saving() and edit state.file is some(used) {
-    used.compact() catch _ {}
-  }
-
+  state.close_logbook()
   match ending {
     :quit => 0
     :interrupted => 130  // as a shell reports Ctrl-C
