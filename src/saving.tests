@@ -17,6 +17,7 @@ const left = "\x1b[D"
 const carries_on = "She carries on where she left off."
 const unusable = "The logbook can't be used, so this game won't be saved."
 const quit_question = "Quit, and lose this game? Y for yes, any other key to play on."
+const next_question = "Go to the next tower, and lose this game?"
 
 fn screen(game: HostProcess) -> Text {
   var pane = tui.Pane.new(80, 24, 0)
@@ -327,6 +328,79 @@ test "zeros among the moves since the last quit cost only those, but earlier one
     expect screen(unsaved).contains("Time 0:00")
     quit(unsaved, right + "qy")
     expect logbook_bytes() == damaged
+  })
+}
+
+// Plays tower 2 and quits, and then takes away the logbook that it leaves.
+fn logbook_after(typed: Str) -> List<u8> {
+  quit(start("2", "Time 0:00"), typed + "q")
+  contents = logbook_bytes()
+  scenarios.remove_file(logbook_path)
+  contents
+}
+
+// Writes into the file that's there, as cp does.
+fn copy_over_logbook(contents: [u8]) {
+  main_host().run_function(() => {
+    file = io.open_to_write(logbook_path)
+    file.resize(0)
+    file.write_at(0, contents)
+  })
+}
+
+test "her next move notices another logbook of the same size, and leaves it alone" with scenarios {
+  set_time_limit(120s)
+  scenarios.run(main.main, autostart: false, settings: on_machine, () => {
+    (first, second) = (logbook_after(right.repeat(3)), logbook_after(left.repeat(3)))
+    expect first.size == second.size
+    scenarios.write_file(logbook_path, first)
+    game = start("2", "Time 0:03")
+    scenarios.wait(1s)
+    copy_over_logbook(second)
+    expect press(game, right, "Time 0:04").contains(unusable)
+    press(game, right.repeat(9) + "ddddd q", quit_question)
+    quit(game, "y")
+    expect logbook_bytes() == second
+    expect not screen(start("2", "Time 0:03")).contains(unusable)
+  })
+}
+
+test "Q, Shift-N and L notice that the logbook has been removed" with scenarios {
+  set_time_limit(120s)
+  (key, words) = each(("q", quit_question), ("N", next_question), ("l", unusable))
+  scenarios.run(main.main, autostart: false, settings: on_machine, () => {
+    game = start("2", "Time 0:00")
+    press(game, right.repeat(5), "Time 0:05")
+    scenarios.remove_file(logbook_path)
+    press(game, key, words)
+
+    // No write failed, so even the move that she made last clears the warning.
+    if key != "l" { press(game, "n", unusable) }
+    expect not press(game, right, "Time 0:06").contains(unusable)
+  })
+}
+
+test "a logbook that's copied, or put back just as it was, is still saved in" with scenarios {
+  set_time_limit(120s)
+  scenarios.run(main.main, autostart: false, settings: on_machine, () => {
+    game = start("2", "Time 0:00")
+    press(game, right.repeat(5), "Time 0:05")
+    contents = logbook_bytes()
+    path: Path = if each(false, true) { logbook_path } else { "copy" }
+    main_host().run_function(() => io.save(path, contents))
+    quit(game)
+    _ = start("2", "Time 0:05")
+  })
+}
+
+test "Enter on the page notices that the logbook has gone, and returns to her game" with scenarios {
+  set_time_limit(120s)
+  scenarios.run(main.main, autostart: false, settings: on_machine, () => {
+    game = start("2", "Time 0:00")
+    press(game, right.repeat(5) + "N" + right.repeat(2) + "l" + down, "Logbook")
+    scenarios.remove_file(logbook_path)
+    returned = press(game, "\r", unusable)
+    expect returned.contains("Tower 3") and returned.contains("Time 0:02")
   })
 }
 
