@@ -1,4 +1,6 @@
+import file_details
 import system { FakeDisk }
+import tasks
 import ./logbook { Finish }
 
 with Fs, Disk, FileInfo, FileControl = FakeDisk.new()
@@ -162,6 +164,38 @@ test "damage that's done while it's open isn't written over" {
 
   io.remove(name)
   expect file.add(walk(2, 1)) fails io.Error { reason: :missing, .. }
+}
+
+type Swap = rename | overwrite | overwrite_keeping_time
+
+test "nothing is written to any other logbook that takes its place" (
+  ours: [(u8, u8); 2],
+  theirs: [(u8, u8); 2],
+  swap: Swap,
+) {
+  _ = write(theirs.map(((tower, seconds)) => walk(tower, seconds)))
+  other = io.read(name)
+  io.remove(name)
+  var file = write(ours.map(((tower, seconds)) => walk(tower, seconds)))
+  modified = io.stat(name)?.modified else panic("it's missing")
+
+  _ = tasks.sleep(1s)
+  if swap is :rename {
+    io.save(name, other)
+  } else {
+    io.open_to_write(name).resize(0)
+    io.open_to_write(name).write_at(0, other)
+  }
+
+  if swap is :overwrite_keeping_time { file_details.set_times(name, modified, modified) }
+  if ours == theirs { return file.add(walk(2, 1)) }
+  if each(false, true) {
+    expect file.add(walk(2, 1)) fails Damaged {}
+  } else {
+    expect file.compact() fails Damaged {}
+  }
+
+  expect io.read(name) == other
 }
 
 test "a logbook over 64 MiB can't be used" {

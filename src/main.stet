@@ -52,6 +52,11 @@ fn State.save(edit self) {
   }
 }
 
+fn State.show(edit self) {
+  view.show(edit @app)
+  @save()  // Nothing is painted until this has returned.
+}
+
 // Makes all that's in the file safe from a power cut, even if the run ended unsaved.
 fn State.close_logbook(edit self) {
   edit file = @file else return
@@ -70,10 +75,7 @@ fn run_on_screen(edit state: State) -> ui.Ending {
     ui.run(
       edit state,
       ui.Options { uses_mouse: false },
-      (edit draft, edit provider) => with ui.View = edit provider {
-        view.show(edit draft.app)
-        draft.save()  // Nothing is painted until this has returned.
-      },
+      (edit draft, edit provider) => with ui.View = edit provider { draft.show() },
     )
   })
 

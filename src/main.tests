@@ -2,6 +2,7 @@
 import sockets { FakeSignals }
 import system { FakeDisk, FakeEnv, FakeLog, FakeStdin, FakeStdout }
 import unix { FakeTerminal }
+import ./keyboard { every_key }
 
 with Env = FakeEnv.new(),
   Fs, Disk, FileInfo, FileControl = FakeDisk.new(),
@@ -58,4 +59,37 @@ test "a number chooses the tower" {
 test "a tower's number has to be a whole number that isn't negative" {
   Env.arguments = [each("-1", "tall", "18446744073709551616")]
   expect main() == 2
+}
+
+fn State.render(edit self, edit session: ui.Session) {
+  _ = session.render((edit provider) => with ui.View = edit provider { @show() })
+}
+
+test "no key leaves a game that's under way, once the logbook's file no longer has it" {
+  set_time_limit(120s)
+  _lock = logbook_file.lock("state")
+  (file, logbook) = logbook_file.open("state")
+  var start = State { app: App.new(Frozen.of(ruin.generate(98)), logbook), file }
+  var session = ui.Session.new((80, 24))
+  session.send_keys("dNdd" + each("", "l", "l\x1b[B", "?", "R"))
+  start.render(edit session)
+  expect start.app.keeper.logbook?.towers() == [99, 98]
+
+  size = Fs.files["state/logbook"].size
+  if each(false, true) {
+    io.save("state/logbook", "?".repeat(size))
+  } else {
+    io.remove("state/logbook")
+  }
+
+  for key in every_key() {
+    var state = copy start
+    session = ui.Session.new((80, 24))
+    session.send_event(:key(key, :plain))
+    state.render(edit session)
+
+    game = state.app.game
+    is_left = session.has_quit() or game.ruin.seed != 99 or game.seconds < 2
+    expect is_left == (start.app.question is not none and key is :char('y') | :char('Y'))
+  }
 }

@@ -1,4 +1,5 @@
 // A Session runs the view with no terminal.
+import ./keyboard { every_key }
 import ./logbook { Logbook }
 import ./ruin
 
@@ -300,20 +301,12 @@ test "with nothing to lose, the three keys act at once" {
   }
 }
 
-// Every letter, digit and sign, and the keys that type nothing.
-fn keyboard() -> List<Key> {
-  var found: List<Key> = [:enter, :tab, :backspace, :escape, :up, :down, :left, :right, :home, :end]
-  found.extend([:page_up, :page_down, :insert, :delete, :function(1), :char('é')])
-  for byte in u8(32)..=126 { found.push(:char(Char(byte))) }
-  found
-}
-
 test "no key loses an unsaved game that's under way, but for Y just after she has been asked" {
   set_time_limit(120s)
   var start = Player.unsaved(2)
   playing = start.press(right.repeat(5) + "h")
   typed = each("", "?", "?q", "q", "Q", "R", "N", "qq", "Rz")
-  for key in keyboard() {
+  for key in every_key() {
     for mods in [tui.Mods.plain, :ctrl, :alt] {
       if key == :char('c') and mods is :ctrl { continue }
       var player = Player { state: start.state, session: ui.Session.new((80, 24)) }
@@ -335,7 +328,7 @@ test "no key loses a saved game, but for Y just after Shift-R has asked" {
   var start = Player.new(2)
   _ = start.press(right.repeat(5))
   typed = each("", "R")
-  for key in keyboard() {
+  for key in every_key() {
     var player = Player { state: start.state, session: ui.Session.new((80, 24)) }
     _ = player.press(typed)
     player.session.send_event(:key(key, :plain))
@@ -579,7 +572,7 @@ test "on the page no other key acts, and closing it leaves the game and its mess
   var start = Player.new(2, logbook: logbook_of(3))
   playing = start.press(right + "h")
   listed = start.press("l" + down)
-  for key in keyboard() {
+  for key in every_key() {
     for mods in [tui.Mods.plain, :ctrl, :alt] {
       if (key, mods) is (:char('c'), :ctrl) | (:up | :down | :enter, :plain) { continue }
       var player = Player { state: start.state, session: ui.Session.new((80, 24)) }
