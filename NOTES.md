@@ -12,7 +12,7 @@ None.
 6. She finishes only by reaching the weathervane and then bringing the ladder home.
 7. No sandbag appears or vanishes, and she never stands in stone or on thin air.
 8. What the screen says of the ladder is true of where it stands.
-9. Ctrl-C aside, no key loses a game that's under way unless the player has just been asked and has answered Y.
+9. Ctrl-C aside, no key loses a game that's under way, or leaves one that's no longer saved, unless the player has just been asked and has answered Y.
 10. However the program ends, even if it's killed, but short of a power cut, no move, undo or hint that the screen has shown in a game under way is lost, unless the run is unsaved. Being killed never damages the logbook.
 11. A resumed game is the one that was left: the same scene, clock, slips and hinted mark, and every undo back to the first move.
 12. A tower's best is always the best of its logged finishes.
@@ -55,5 +55,6 @@ None.
 - L opens the logbook's page, except from the help or a question. It lists each tower that has a best or a game under way, last played first, with the top row selected. ↑ and ↓ stop at the ends, and Enter opens that tower, even the one that's open already. Esc, L or Q closes the page, and leaves the game and its message as they were. No other key but Ctrl-C acts there, not even Ctrl-Z.
 - With 1,000 towers logged, starting and opening the page each take under a second. Held keys don't lag.
 - If the logbook is damaged, is over 64 MiB, can't be read or written, or is held by another running copy, the rest of that run is unsaved, and its notices name no best. So is a run with neither XDG_STATE_HOME nor HOME.
-- A change is spoiled if its line is cut short, fails its checksum or holds anything but a change. A saved game whose lines are all sound but that can't be played again is damage, which no power cut can do, and is found when its tower opens. Damage that's done during a run is found at the next write if the file has gone or changed size, and otherwise at the next start.
+- A change is spoiled if its line is cut short, fails its checksum or holds anything but a change. A saved game whose lines are all sound but that can't be played again is damage, which no power cut can do, and is found when its tower opens.
+- Shift-R notices a logbook that has been removed or changed, as Q does. On the page only Enter notices.
 - `The logbook can't be used, so this game won't be saved.` shows when that's found, when a tower opens or starts over, and for L. It covers any other message but a question, until she tries a move, an undo or a hint. When a write has just failed, repeating her last move or undo doesn't clear it, so a held key can't hide it.

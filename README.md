@@ -34,6 +34,8 @@ Each tower keeps its game under way, which is saved at every key, and its best f
 
 The logbook is in the folder `one-long-ladder` under XDG_STATE_HOME, or else in `~/.local/state/one-long-ladder`. If it's damaged, can't be read or written, or is held by another running copy, the game says that it can't be used. The rest of that run is unsaved, so Q and Shift-N ask first too.
 
+If the logbook is removed, replaced or changed during play, the next move notices, and so do Q, Shift-N, L and Enter on its page, which then returns to her game. The run is unsaved from there, and the other logbook is left as it is. An exact copy counts as the same logbook. The game goes by the file's identity, size and times, so it can miss an overwrite that comes while it's saving, or one of the same size within a tick of the disk's clock after that. A tick is a few milliseconds on most disks, and up to two seconds on FAT.
+
 Quitting or killing the game loses nothing, but a power cut may lose moves that were made since the last quit. The file can't show what spoiled it, so there's one rule. **Whatever was there when the game was last quit must be sound, or the logbook is damaged. Of what was added since, the first spoiled change and all after it are dropped,** with no warning, and saving goes on. Ctrl-C counts as quitting. If a quit can't rewrite the file, as on a full disk, what's in it is still safe from a power cut, but counts as added since.
 
 A logbook over 64 MiB can't be used. That's about 16,000 towers that each have 500 moves under way.
@@ -77,4 +79,4 @@ These are proved of the logbook that the running program holds in memory. Writin
 Each tower is played through to the finish, by the game's own moves and without a slip, before it's shown. That it has a floor at home, and room there for her and the ladder, is checked at the start of each game.
 
 ## What's only tested
-Besides what's named above: which key does what, which of several places the ladder is set down in, how far it skids, the hints, the advice, the rest of the screen, the logbook's file and the order of its towers, and that the generator finds a tower. The tests wander at random through real towers and jumbled yards and compare each scene with a model, read the digit and the rungs' colors back off the picture, compare F with pressing Z or X, compare six towers and their hints with those from before there was F, answer the question with each key, read the heading and the message at each width, and play a whole tower in the built program. For the logbook, they compare it with a model, open two that were written before there was F, damage each byte of a file, run two copies at once, kill the program, cut the power or fail the disk as it writes, and time it with 1,000 towers logged. A hint's search doesn't try every way to fetch and place sandbags, so it can give up on a game that can still be won.
+Besides what's named above: which key does what, which of several places the ladder is set down in, how far it skids, the hints, the advice, the rest of the screen, the logbook's file and the order of its towers, and that the generator finds a tower. The tests wander at random through real towers and jumbled yards and compare each scene with a model, read the digit and the rungs' colors back off the picture, compare F with pressing Z or X, compare six towers and their hints with those from before there was F, answer the question with each key, read the heading and the message at each width, and play a whole tower in the built program. For the logbook, they compare it with a model, open two that were written before there was F, damage each byte of a file, run two copies at once, replace or remove it before each key, kill the program, cut the power or fail the disk as it writes, and time it with 1,000 towers logged. A hint's search doesn't try every way to fetch and place sandbags, so it can give up on a game that can still be won.

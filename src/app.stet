@@ -117,6 +117,14 @@ pub fn App.stop_saving(edit self) {
   (@is_warning, @held_step, @selected_row) = (true, @game.steps.last(), none)
 }
 
+// Call this before anything that counts on her game being saved. `is_intact` says whether the
+// logbook's file still has all that this run has put in it.
+fn App.check_file(edit self, is_intact: Bool) {
+  if is_intact or not @keeper.is_saving() { return }
+  @keeper.give_up()
+  (@is_warning, @selected_row) = (true, none)
+}
+
 // Clears the warning as she tries this step, or none for a hint.
 fn App.clear_warning(edit self, step: Step?) {
   if step is none or step != @held_step { (@is_warning, @held_step) = (false, none) }
@@ -180,11 +188,17 @@ pub fn App.undo(edit self) {
 }
 
 // Leaves the game at once if there's nothing to lose, and otherwise asks first.
-pub fn App.ask_to_leave(edit self, exit: Exit) {
-  claim if (old @game).is_under_way() and (exit is :start_over or old @keeper.logbook is none) {
+pub fn App.ask_to_leave(edit self, exit: Exit, is_intact: Bool) {
+  claim if (old @game).is_under_way()
+      and ((exit is :start_over and is_intact) or old @keeper.logbook is none) {
     identical(self, App { ..old self, question: exit })
   }
 
+  claim if (old @game).is_under_way() and not is_intact {
+    @question == exit and identical(@game, old @game) and @has_quit == old @has_quit
+  }
+
+  @check_file(is_intact)
   is_kept = @keeper.is_saving() and exit is not :start_over
   if @game.is_under_way() and not is_kept { @question = exit } else { @leave(exit) }
 }
@@ -210,7 +224,8 @@ fn App.leave(edit self, exit: Exit) {
   }
 }
 
-pub fn App.open_page(edit self) {
+pub fn App.open_page(edit self, is_intact: Bool) {
+  @check_file(is_intact)
   if @keeper.is_saving() { @selected_row = 0 } else { @is_warning = true }
 }
 
@@ -223,7 +238,10 @@ pub fn App.select(edit self, rows: Int) {
   if @selected_row is some(row) and 0 <= row + rows < @towers().size { @selected_row = row + rows }
 }
 
-pub fn App.open_selected(edit self) {
+pub fn App.open_selected(edit self, is_intact: Bool) {
+  claim if not is_intact { identical(@game, old @game) }
+
+  @check_file(is_intact)
   if @selected_row is some(row) and @towers().get(row) is some(tower) {
     self = open(Frozen.of(ruin.generate(tower)), @keeper)
   }

@@ -7,7 +7,9 @@
 import bytes
 import codec
 import crc
+import file_details
 import io
+import system { FileTime }
 import ./logbook { Change, Logbook }
 
 // A larger file is neither read nor written, since one of any size could use up the memory.
@@ -15,9 +17,24 @@ const max_file_bytes = 64 << 20
 
 pub data Damaged {}
 
+// While this is the same, the file needn't be read to know what's in it. Its times move in ticks of
+// the disk's clock, so it can miss a change of the same size that's made just after ours.
+data Stamp { device: Int, inode: Int, size: Int, modified: FileTime, changed: FileTime }
+
+fn stamp_of(file: io.File) -> Stamp {
+  now = file_details.metadata_of(file)
+  Stamp {
+    device: now.device,
+    inode: now.inode,
+    size: now.size,
+    modified: now.modified,
+    changed: now.changed,
+  }
+}
+
 // Whoever uses this has to hold the folder's lock. The changes lie between `start` and `end`, and
-// anything from there to `size` is spoiled.
-pub type LogbookFile { path: Path, start: Size, end: Size, size: Size }
+// anything from there to `size` is spoiled. `sum` is the checksum of all that's before `end`.
+pub type LogbookFile { path: Path, start: Size, end: Size, size: Size, sum: u32, stamp: Stamp }
 
 // Makes the folder if it's missing, and fails at once if another copy of the program has it.
 pub fn lock(folder: Path) -> io.Lock {
@@ -34,7 +51,9 @@ pub fn open(folder: Path) -> (LogbookFile, Logbook) {
 
 fn load(path: Path) -> (LogbookFile, Logbook) {
   // Opening it to write finds out now if that's denied.
-  contents = io.open_to_write(path, create: false).read_all(max_file_bytes)
+  file = io.open_to_write(path, create: false)
+  stamp = stamp_of(file)
+  contents = file.read_all(max_file_bytes)
   (first, some(rest)) = contents.cut('\n') else fail Damaged {}
   whole = record_in(first) else fail Damaged {}
   var logbook = bytes.try_decode<Logbook>(whole) else fail Damaged {}
@@ -45,15 +64,34 @@ fn load(path: Path) -> (LogbookFile, Logbook) {
     unread = after
   }
 
-  size = contents.size
-  (LogbookFile { path, start: first.size + 1, end: size - unread.size, size }, logbook)
+  (start, end, size) = (first.size + 1, contents.size - unread.size, contents.size)
+  (LogbookFile { path, start, end, size, sum: crc.crc32(0, contents[..end]), stamp }, logbook)
+}
+
+// Reads the file again, and fails unless it has just what this run left in it.
+fn LogbookFile.reload(edit self) -> Logbook {
+  (found, logbook) = load(@path)
+  if (found.end, found.size, found.sum) != (@end, @size, @sum) { fail Damaged {} }
+  @stamp = found.stamp
+  logbook
+}
+
+// The file is opened for each use, to notice if it has been removed or replaced.
+fn LogbookFile.reopen(edit self) -> io.File {
+  file = io.open_to_write(@path, create: false)
+  if stamp_of(file) != @stamp { _ = @reload() }
+  file
+}
+
+// Returns whether the file still has all that has been added to it, and can take more.
+pub fn LogbookFile.is_intact(edit self) -> Bool {
+  _ = @reopen() catch _ { return false }
+  true
 }
 
 // Once this returns, the change survives a kill. It isn't synced, as that would make held keys lag.
 pub fn LogbookFile.add(edit self, change: Change) {
-  // It's opened each time, to notice if it has been removed or replaced.
-  file = io.open_to_write(@path, create: false)
-  if file.size() != @size { fail Damaged {} }
+  file = @reopen()
   line = line_of(bytes.encode(change))
   if line.size > max_file_bytes - @end { fail file.error(:too_large) }
 
@@ -69,7 +107,8 @@ pub fn LogbookFile.add(edit self, change: Change) {
   }
 
   @end += line.size
-  @size = @end
+  (@size, @sum) = (@end, crc.crc32(@sum, line))
+  @stamp = stamp_of(file)
 }
 
 // Once this returns, the changes survive a power cut too.
@@ -79,11 +118,9 @@ pub fn LogbookFile.sync(self) { io.open_to_write(@path, create: false).sync() }
 // cut short shows as damaged. It reads the file again, so that it never writes over damage.
 pub fn LogbookFile.compact(edit self) {
   if @start == @size { return }
-  (found, logbook) = load(@path)
-  if (found.end, found.size) != (@end, @size) { fail Damaged {} }
-  line = line_of(bytes.encode(logbook))
+  line = line_of(bytes.encode(@reload()))
   io.save(@path, line)
-  (@start, @end, @size) = (line.size, line.size, line.size)
+  (@start, @end, @size, @sum) = (line.size, line.size, line.size, crc.crc32(0, line))
 }
 
 fn checksum(text: [u8]) -> Text { crc.crc32(0, text).hex(8) }

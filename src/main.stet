@@ -53,7 +53,7 @@ fn State.save(edit self) {
 }
 
 fn State.show(edit self) {
-  view.show(edit @app)
+  view.show(edit @app, () => edit @file is some(file) and file.is_intact())
   @save()  // Nothing is painted until this has returned.
 }
 
@@ -62,7 +62,7 @@ fn State.close_logbook(edit self) {
   edit file = @file else return
   file.sync() catch _ {}
 
-  // A run that's unsaved for any other reason found the logbook damaged, so it's left untouched.
+  // A run that's unsaved for any other reason found the logbook damaged or gone, so it's left be.
   // Every change is in the file already, so nothing is lost if this fails.
   if @app.keeper.is_saving() or @has_write_failed {
     file.compact() catch _ {}

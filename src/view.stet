@@ -26,8 +26,9 @@ const key_names: [(Str, Str)] = [
 ]
 
 // This runs again after every key or timer, so the state is only changed inside a handler.
-pub fn show(edit state: App) {
-  if state.selected_row is some(row) { return page.show(edit state, row) }
+// `is_intact` looks at whether the logbook's file still has all that this run has saved.
+pub fn show(edit state: App, is_intact: fn() -> Bool) {
+  if state.selected_row is some(row) { return page.show(edit state, row, is_intact) }
 
   ui.styled_text(status.heading(state.game), wraps: false)
   ui.canvas((edit frame) => {
@@ -47,12 +48,12 @@ pub fn show(edit state: App) {
 
   if is_pressed(:char('u')) { state.undo() }
   if is_pressed(:char('h')) { state.hint() }
-  if is_pressed(:char('l')) { state.open_page() }
-  if is_pressed(:char('q')) { state.ask_to_leave(:quit) }
+  if is_pressed(:char('l')) { state.open_page(is_intact()) }
+  if is_pressed(:char('q')) { state.ask_to_leave(:quit, is_intact()) }
 
   // These two leave the game, so they take Shift.
-  if ui.is_pressed(:char('R')) { state.ask_to_leave(:start_over) }
-  if ui.is_pressed(:char('N')) { state.ask_to_leave(:next_tower) }
+  if ui.is_pressed(:char('R')) { state.ask_to_leave(:start_over, is_intact()) }
+  if ui.is_pressed(:char('N')) { state.ask_to_leave(:next_tower, is_intact()) }
   if state.has_quit { ui.quit() }
 
   if ui.is_pressed(:char('?')) { state.is_showing_help = true }

@@ -14,7 +14,11 @@ fn Player.unsaved(seed: u64) -> Player { Player.new(seed, logbook: none) }
 // Returns the text on the screen after these keys are typed.
 fn Player.press(edit self, typed: Str) -> Text {
   @session.send_keys(typed)
-  @session.render((edit provider) => with ui.View = edit provider { show(edit @state) }).text()
+  @render().text()
+}
+
+fn Player.render(edit self) -> Frame {
+  @session.render((edit provider) => with ui.View = edit provider { show(edit @state, () => true) })
 }
 
 fn Player.make(edit self, moves: [Move]) -> Text {
@@ -547,10 +551,7 @@ fn logbook_of(count: Int) -> Logbook {
   played
 }
 
-fn Player.selected(edit self) -> Text {
-  frame = @session.render((edit provider) => with ui.View = edit provider { show(edit @state) })
-  ui.highlighted_text(frame).trim()
-}
+fn Player.selected(edit self) -> Text { ui.highlighted_text(@render()).trim() }
 
 test "the selection starts at the top, scrolls, and stops at the ends" {
   var player = Player.new(0, logbook: logbook_of(30))
