@@ -5,6 +5,7 @@ import server/scenarios { HostProcess, becomes_true, main_host, start_command }
 import ./keys
 import ./main
 import ./ruin
+import ./status { clock }
 
 const on_machine: [Str] = ["XDG_STATE_HOME=state", "HOME=home"]
 const logbook_path = "state/one-long-ladder/logbook"
@@ -16,6 +17,7 @@ const left = "\x1b[D"
 
 const carries_on = "She carries on where she left off."
 const unusable = "The logbook can't be used, so this game won't be saved."
+const not_saved = "Not saved"
 const quit_question = "Quit, and lose this game? Y for yes, any other key to play on."
 const next_question = "Go to the next tower, and lose this game?"
 
@@ -206,6 +208,28 @@ test "a key that's held down as a write fails doesn't wipe out the warning" with
   })
 }
 
+test "`Not saved` comes with the warning of a failed write, and stays" with scenarios {
+  set_time_limit(120s)
+  is_limited = each(true, false)
+  scenarios.run(main.main, autostart: false, settings: on_machine, () => {
+    if is_limited {
+      main_host().edit_disk((edit disk) => disk.max_file_size = 512)
+    }
+
+    game = start("2", "Time 0:00")
+    var was_warned = false
+    for seconds in 1..=60 {
+      shown = press(game, if seconds % 2 == 1 { right } else { left }, "Time {clock(seconds)}")
+      if shown.contains(unusable) { was_warned = true }
+      expect shown.contains(not_saved) == was_warned
+    }
+
+    expect was_warned == is_limited
+    expect press(game, "Ry", "Time 0:00").contains(not_saved) == is_limited
+    expect press(game, "N", "Tower 3").contains(not_saved) == is_limited
+  })
+}
+
 test "with no XDG_STATE_HOME, the logbook is under HOME" with scenarios {
   settings: List<Str> = each(["HOME=home"], ["HOME=home", "XDG_STATE_HOME="])
   scenarios.run(main.main, autostart: false, settings: settings, () => {
@@ -325,7 +349,7 @@ test "zeros among the moves since the last quit cost only those, but earlier one
     zero_logbook(20, 29)
     damaged = logbook_bytes()
     unsaved = start("2", unusable)
-    expect screen(unsaved).contains("Time 0:00")
+    expect screen(unsaved).contains("Time 0:00") and screen(unsaved).contains(not_saved)
     quit(unsaved, right + "qy")
     expect logbook_bytes() == damaged
   })
@@ -357,7 +381,7 @@ test "her next move notices another logbook of the same size, and leaves it alon
     game = start("2", "Time 0:03")
     scenarios.wait(1s)
     copy_over_logbook(second)
-    expect press(game, right, "Time 0:04").contains(unusable)
+    expect press(game, right, "Time 0:04").contains(unusable) and screen(game).contains(not_saved)
     press(game, right.repeat(9) + "ddddd q", quit_question)
     quit(game, "y")
     expect logbook_bytes() == second
@@ -400,7 +424,7 @@ test "Enter on the page notices that the logbook has gone, and returns to her ga
     press(game, right.repeat(5) + "N" + right.repeat(2) + "l" + down, "Logbook")
     scenarios.remove_file(logbook_path)
     returned = press(game, "\r", unusable)
-    expect returned.contains("Tower 3") and returned.contains("Time 0:02")
+    expect ["Tower 3", "Time 0:02", not_saved].all(text => returned.contains(text))
   })
 }
 
