@@ -1,4 +1,6 @@
 // A Session runs the view with no terminal.
+import random
+import ./handling
 import ./keyboard { every_key }
 import ./logbook { Logbook }
 import ./ruin
@@ -351,6 +353,65 @@ test "an unsaved run says so whenever a tower opens, and for L" {
   expect message_row(player.press("")) == unusable
   expect message_row(player.press(right)) != unusable
   expect message_row(player.press(each("Ny", "Ry", "l", "hl"))) == unusable
+}
+
+const not_saved = "Not saved"
+
+test "whatever the keys and the size, `Not saved` shows just if the run is unsaved" {
+  set_time_limit(120s)
+  var player = Player.new(2), rng = random.new(each(0..4))
+  for turn in 0..300 {
+    if turn == 100 { player.state.stop_saving() }
+    player.session.resize((rng.between(9, 100), rng.between(1, 30)))
+    player.session.send_event(:key(rng.choice(every_key()) else panic("there are keys"), :plain))
+    screen = player.press("")
+    if not player.state.is_showing_help { expect screen.contains(not_saved) == (turn >= 100) }
+    if player.session.has_quit() { player = Player.new(2, logbook: player.state.keeper.logbook) }
+  }
+}
+
+fn is_her_or_ladder(char: Char) -> Bool {
+  char is '\u{2801}'..='\u{28ff}' or "▗▖▜▛▞▚▐▌".char_list().has(char)
+}
+
+// Expects an unsaved run's screen to differ from this saved one's only by `Not saved`, over the
+// scenery. Returns the column that those words begin in.
+fn expect_nothing_hidden(state: App) -> Size {
+  var player = Player { state, session: ui.Session.new((80, 24)) }
+  saved = player.press("").lines().map(row => row.pad_end(80).char_list())
+  player.state.stop_saving()
+  unsaved = player.press("").lines()
+  row = unsaved.find_where(text => text.contains(not_saved)) else panic("it isn't marked")
+  first = unsaved[row].cut_text(not_saved).0.char_count()
+  expect 1 <= row <= 20 and not saved[row][first..first + not_saved.size].any(is_her_or_ladder)
+  for other in 0..24 {
+    is_message = other == 22  // That has the warning.
+    expect other == row or is_message or unsaved[other].pad_end(80).char_list() == saved[other]
+  }
+
+  first
+}
+
+test "`Not saved` hides neither her, the ladder nor any words, however high she raises it" {
+  set_time_limit(120s)
+  var state = Player.new(each(u64(2), u64.max_value())).state
+  var rng = random.new(0), columns = Set<Size>()
+  for planned in copy state.game.ruin.route {
+    var wandering = copy state
+    for _ in 0..20 {
+      move = rng.choice(Move.all) else panic("there are moves")
+      for _ in 0..rng.between(1, 6) { wandering.play(move) }
+    }
+
+    scene = wandering.game.scene
+    if handling.spot_of(scene.ladder.top()).row > scene.spot().row + 8 or rng.chance(0.05) {
+      _ = columns.add(expect_nothing_hidden(wandering))
+    }
+
+    state.play(planned)
+  }
+
+  expect columns.size > 1  // The ladder has come into its corner.
 }
 
 test "a saved game that legal moves couldn't reach is damage, and nothing more is written" {
