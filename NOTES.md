@@ -21,6 +21,7 @@ None.
 15. A tower's number always gives the same tower, par, rung numbers and hints, in every version.
 16. A logbook that an earlier version wrote opens with all of its games and bests.
 17. A power cut never makes the logbook unusable, or costs anything that was in it when the game was last quit.
+18. For as long as a run is unsaved, `Not saved` is on the screen, except under the help.
 
 ## Other rules
 - The ladder is 10 blocks long, with a rung at each block. It's held at one of 32 angles, by a rung or an end, two blocks above her feet.
@@ -56,5 +57,6 @@ None.
 - With 1,000 towers logged, starting and opening the page each take under a second. Held keys don't lag.
 - If the logbook is damaged, is over 64 MiB, can't be read or written, or is held by another running copy, the rest of that run is unsaved, and its notices name no best. So is a run with neither XDG_STATE_HOME nor HOME.
 - A change is spoiled if its line is cut short, fails its checksum or holds anything but a change. A saved game whose lines are all sound but that can't be played again is damage, which no power cut can do, and is found when its tower opens.
+- `Not saved` is at the right of the picture's top row, and moves left to clear the ladder or its preview. At 80 by 24 it hides none of the heading, the three lines at the bottom, her or the ladder. On a screen too short for a picture, it covers the end of the heading.
 - Shift-R notices a logbook that has been removed or changed, as Q does. On the page only Enter notices.
 - `The logbook can't be used, so this game won't be saved.` shows when that's found, when a tower opens or starts over, and for L. It covers any other message but a question, until she tries a move, an undo or a hint. When a write has just failed, repeating her last move or undo doesn't clear it, so a held key can't hide it.

@@ -32,7 +32,9 @@ F brings the ladder's higher end down on the side that it's tilted toward, or on
 ## The logbook
 Each tower keeps its game under way, which is saved at every key, and its best finish. L lists them, and Enter there opens a tower. Once H has shown a route, that game earns two stars at most, and any finish without hints beats it.
 
-The logbook is in the folder `one-long-ladder` under XDG_STATE_HOME, or else in `~/.local/state/one-long-ladder`. If it's damaged, can't be read or written, or is held by another running copy, the game says that it can't be used. The rest of that run is unsaved, so Q and Shift-N ask first too.
+The logbook is in the folder `one-long-ladder` under XDG_STATE_HOME, or else in `~/.local/state/one-long-ladder`. If it's damaged, can't be read or written, or is held by another running copy, the game says that it can't be used. The rest of that run is unsaved, so `Not saved` stays on the screen, and Q and Shift-N ask first too.
+
+The warning doesn't give its cause. **Before you start afresh, rule out a second running copy, and a `logbook` that's a link** to a file in another folder. Either makes a sound logbook unusable for as long as it lasts. A link to the whole folder works.
 
 If the logbook is removed, replaced or changed during play, the next move notices, and so do Q, Shift-N, L and Enter on its page, which then returns to her game. The run is unsaved from there, and the other logbook is left as it is. An exact copy counts as the same logbook. The game goes by the file's identity, size and times, so it can miss an overwrite that comes while it's saving, or one of the same size within a tick of the disk's clock after that. A tick is a few milliseconds on most disks, and up to two seconds on FAT.
 

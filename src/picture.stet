@@ -1,5 +1,5 @@
 // Draws the steeplejack and her things over the scenery, and follows her with the camera.
-import extra/tui { Color, Frame }
+import extra/tui { Color, Frame, Run }
 import ./canvas { Canvas, dots_per_block }
 import ./footing { Rung }
 import ./geometry { Point, block_size, direction, upright }
@@ -14,6 +14,9 @@ pub const safe_color: Color = :rgb(110, 235, 110)
 pub const danger_color: Color = :rgb(255, 95, 80)
 const wood_color: Color = :rgb(245, 200, 120)
 const bag_color: Color = :rgb(215, 190, 140)
+
+// At 80 columns the help leaves this many on each side, so it covers all of a label.
+const label_margin = 2
 
 // What the last key did, beyond the scene that it left.
 pub type Effect =
@@ -112,7 +115,8 @@ table pile(bags: Int) -> Str {
   else => "▆▆"
 }
 
-pub fn draw(edit frame: Frame, ruin: Ruin, scene: Scene, effect: Effect) {
+// A label goes near the top right corner, and moves aside for the ladder. She's never that high up.
+pub fn draw(edit frame: Frame, ruin: Ruin, scene: Scene, effect: Effect, label: Run? = none) {
   (her, shown) = if effect is :falling(spot, pose) {
     (spot, pose)
   } else {
@@ -143,6 +147,10 @@ pub fn draw(edit frame: Frame, ruin: Ruin, scene: Scene, effect: Effect) {
   }
 
   view.copy_to(edit frame)
+  if label is some(run) {
+    column = view.find_clear_place(run.text.char_count(), label_margin) else 0
+    frame.put(column, 0, run.text, run.style)
+  }
 }
 
 test "the camera keeps all of her in view" {

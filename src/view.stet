@@ -11,6 +11,7 @@ import ./status
 
 const pose_time = 35ms
 const notice_width = 36
+const notice_style = Style { color: :black, background: :yellow, bold: true }
 
 // These fill 80 columns with one space between them, so the keys are told apart by brightness.
 const key_names: [(Str, Str)] = [
@@ -31,11 +32,7 @@ pub fn show(edit state: App, is_intact: fn() -> Bool) {
   if state.selected_row is some(row) { return page.show(edit state, row, is_intact) }
 
   ui.styled_text(status.heading(state.game), wraps: false)
-  ui.canvas((edit frame) => {
-    picture.draw(edit frame, state.game.ruin, state.game.scene, state.effect())
-    if state.game.is_finished() { put_notice(edit frame, status.report(state)) }
-  })
-
+  show_picture(state)
   line(status.ladder_line(state))
   ui.styled_text(status.message(state), wraps: false)
   line(key_line())
@@ -60,6 +57,24 @@ pub fn show(edit state: App, is_intact: fn() -> Bool) {
   if state.is_showing_help and help.show() { state.is_showing_help = false }
 }
 
+fn show_picture(state: App) {
+  label: Run? = if state.keeper.is_saving() {
+    none
+  } else {
+    Run { text: "Not saved", style: notice_style }
+  }
+
+  ui.with_size((_, rows) => {
+    ui.canvas((edit frame) => {
+      picture.draw(edit frame, state.game.ruin, state.game.scene, state.effect(), label)
+      if state.game.is_finished() { put_notice(edit frame, status.report(state)) }
+    })
+
+    // With no room for a picture, the label covers the end of the heading.
+    if rows == 0 and label is some(run) { ui.overlay(:top_right, () => ui.styled_text([run])) }
+  })
+}
+
 // Any key answers a question, and returns true so that it does nothing else. Ctrl-C is passed on.
 fn take_answer(edit state: App, event: tui.Event) -> Bool {
   :key(key, mods) = event else return false
@@ -82,11 +97,13 @@ fn key_line() -> List<Run> {
 }
 
 fn put_notice(edit frame: Frame, lines: [Text]) {
-  style = Style { color: :black, background: :yellow, bold: true }
   left = (frame.columns - notice_width) / 2
-  for row in 0..lines.size + 2 { frame.put(left, row + 2, " ".repeat(notice_width), style) }
+  for row in 0..lines.size + 2 {
+    frame.put(left, row + 2, " ".repeat(notice_width), notice_style)
+  }
+
   for row, text in lines {
-    frame.put((frame.columns - text.char_count()) / 2, row + 3, text, style)
+    frame.put((frame.columns - text.char_count()) / 2, row + 3, text, notice_style)
   }
 }
 

@@ -385,8 +385,9 @@ fn expect_nothing_hidden(state: App) -> Size {
   first = unsaved[row].cut_text(not_saved).0.char_count()
   expect 1 <= row <= 20 and not saved[row][first..first + not_saved.size].any(is_her_or_ladder)
   for other in 0..24 {
-    is_message = other == 22  // That has the warning.
-    expect other == row or is_message or unsaved[other].pad_end(80).char_list() == saved[other]
+    // The message is the warning, and a finished game's notice has no line for a best.
+    may_differ = other == row or other == 22 or (state.game.is_finished() and other is 7 | 8)
+    expect may_differ or unsaved[other].pad_end(80).char_list() == saved[other]
   }
 
   first
@@ -398,7 +399,7 @@ test "`Not saved` hides neither her, the ladder nor any words, however high she 
   var rng = random.new(0), columns = Set<Size>()
   for planned in copy state.game.ruin.route {
     var wandering = copy state
-    for _ in 0..20 {
+    for _ in 0..60 {
       move = rng.choice(Move.all) else panic("there are moves")
       for _ in 0..rng.between(1, 6) { wandering.play(move) }
     }
