@@ -523,6 +523,36 @@ test "a hint sends her back for sandbags that she has wasted" {
   expect player.state.outcome is :hinted(moves) and moves.has(:gather_bag)
 }
 
+// In tower 5095, these keys put a needless sandbag under two leans, and end between them.
+fn between_two_sandbags() -> Text {
+  typed = ">>>>>>>>>>>>>ddddd >>>>>>>> >>>>>>>>>>>>>>>>>>>zddddzdzdz>z>z>zzzzzz b^^^^^^^^^< "
+    + "z<z<z<<<<z<<<aaaaaaaaaa <<<<<< <<<<<xaaxaxax<x<x<xxxxxx b"
+    + " z>>z>z>z>z>z>zz>zzzzdddd >>>>>>>>"
+  typed.replace(">", right).replace("<", left).replace("^", up)
+}
+
+// Returns the last screen.
+fn Player.follow_hint(edit self) -> Text {
+  while @state.outcome is :hinted(moves) and moves.first() is some(move) { @state.play(move) }
+  @press("")
+}
+
+test "a hint fetches two sandbags that lie on either side of her" {
+  set_time_limit(120s)
+  var player = Player.new(5095)
+  expect player.press(between_two_sandbags()).contains("Sandbags 1   Time 2:52")
+  expect player.press("h").contains("Hint: press ")
+  expect player.follow_hint().contains("without a slip!")
+}
+
+test "four steps from there, the hint is the one that it always was" {
+  set_time_limit(120s)
+  var player = Player.new(5095)
+  hinted = player.press(between_two_sandbags() + left.repeat(4) + "h")
+  expect message_row(hinted) == "Hint: press ← 12 times, then G, then → 4 times."
+  expect player.follow_hint().contains("Home in 10:25, without a slip!")
+}
+
 test "the help fits the screen, and takes the keys until it's closed" {
   var player = Player.new(0)
   screen = player.press("?zhl")
