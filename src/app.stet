@@ -1,10 +1,10 @@
 // The game, and what the screen remembers about the last key.
 import ./game { Game, Step }
+import ./hint
 import ./keeper { Keeper }
 import ./ladder { Blocked }
 import ./logbook { Change, Logbook, is_as_good }
 import ./picture { Effect }
-import ./route
 import ./ruin { Ruin }
 import ./scene { Move, Refusal, Slip }
 import ./tower { Spot }
@@ -163,12 +163,12 @@ pub fn App.hint(edit self) {
 
   // A search takes longer than a key takes to repeat, so one whose answer is showing isn't rerun.
   claim if old @outcome is :hinted(_) | :no_route_found {
-    route.find never called and @outcome == old @outcome
+    hint.find never called and @outcome == old @outcome
   }
 
   @clear_warning(none)
   if @game.is_finished() or @outcome is :hinted(_) | :no_route_found { return }
-  moves = route.find(@game.ruin.tower, @game.scene)
+  moves = hint.find(@game.ruin.tower, @game.scene)
   @outcome = if moves is some(found) { :hinted(found) } else { :no_route_found }
   if moves is none { return }
   @game.mark_hinted()

@@ -46,7 +46,7 @@ fn is_worth_trying(scene: Scene, move: Move) -> Bool {
 }
 
 // Returns the scene after a move, unless it's refused or she slips.
-fn after(tower: Tower, scene: Scene, move: Move) -> Scene? {
+pub fn after(tower: Tower, scene: Scene, move: Move) -> Scene? {
   var next = scene
   slip = next.act(tower, move) catch _ { return none }
   if slip is none { next } else { none }
