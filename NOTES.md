@@ -18,7 +18,7 @@ None.
 12. A tower's best is always the best of its logged finishes.
 13. Whatever the logbook's files contain, the game never crashes, or opens a scene that legal moves couldn't reach. A damaged logbook is left untouched.
 14. Tests never touch the player's own logbook.
-15. A tower's number always gives the same tower, par, rung numbers and hints, in every version.
+15. A tower's number always gives the same tower, par and rung numbers, in every version, and a hint that gave a route gives the same one.
 16. A logbook that an earlier version wrote opens with all of its games and bests.
 17. A power cut never makes the logbook unusable, or costs anything that was in it when the game was last quit.
 18. For as long as a run is unsaved, `Not saved` is on the screen, except under the help.
@@ -47,7 +47,8 @@ None.
 - Y, in either case, answers yes. Any other key closes the question and does nothing else, even the one that asked, Ctrl-Y or Ctrl-Z. Resizing the terminal doesn't answer it, and nor does a paste, or a key that the terminal library doesn't know, such as the keypad's middle one.
 - A heading or a message that doesn't fit has `…` in the last column, and a row of the logbook ends in one too. The ladder's line and the line of keys are just cut.
 - The advice under the picture offers a key only if its move would be allowed.
-- A hint takes no time, and never includes a slip or F. It stays the same for as long as she follows it, so F ends it, even where one Z or X would have done the same.
+- No hint keeps her waiting more than three seconds. One that has to fetch several sandbags may have her gather more than she needs.
+- A hint takes no time on the clock, and never includes a slip or F. It stays the same for as long as she follows it, so F ends it, even where one Z or X would have done the same.
 - Par is the time of the route that the generator found. Up to one and a half times par earns three stars, and up to three times par earns two.
 - A game is hinted once H has shown a route in it, and undo and resuming don't clear that. It earns two stars at most, and its notice says `with hints`. A hint at 0:00 is saved with her first move, so it isn't kept if she leaves before that.
 - Each tower keeps its own game under way, and opening it in any way resumes that, with `She carries on where she left off.` A hint's route and a slip's news aren't kept. A finished tower next opens at 0:00.

@@ -29,6 +29,8 @@ Tilt the ladder toward a ledge, and a dotted line shows where it would lean. The
 
 F brings the ladder's higher end down on the side that it's tilted toward, or on her right if it's upright. It takes as long as the presses of Z or X would, and one U takes it all back, though not its time. If masonry is in the way of any part of the swing, the ladder doesn't move.
 
+H gives a route home, and fetches any sandbags that it needs from wherever she has left them. **Hints try no route with a slip,** so H can give up on a game that could still be won by slipping on purpose, or by undoing. The search leaves out nothing else, though its route isn't always the quickest.
+
 ## The logbook
 Each tower keeps its game under way, which is saved at every key, and its best finish. L lists them, and Enter there opens a tower. Once H has shown a route, that game earns two stars at most, and any finish without hints beats it.
 
@@ -81,4 +83,4 @@ These are proved of the logbook that the running program holds in memory. Writin
 Each tower is played through to the finish, by the game's own moves and without a slip, before it's shown. That it has a floor at home, and room there for her and the ladder, is checked at the start of each game.
 
 ## What's only tested
-Besides what's named above: which key does what, which of several places the ladder is set down in, how far it skids, the hints, the advice, the rest of the screen, the logbook's file and the order of its towers, and that the generator finds a tower. The tests wander at random through real towers and jumbled yards and compare each scene with a model, read the digit and the rungs' colors back off the picture, compare F with pressing Z or X, compare six towers and their hints with those from before there was F, answer the question with each key, read the heading and the message at each width, and play a whole tower in the built program. For the logbook, they compare it with a model, open two that were written before there was F, damage each byte of a file, run two copies at once, replace or remove it before each key, kill the program, cut the power or fail the disk as it writes, and time it with 1,000 towers logged. A hint's search doesn't try every way to fetch and place sandbags, so it can give up on a game that can still be won.
+Besides what's named above: which key does what, which of several places the ladder is set down in, how far it skids, the hints, the advice, the rest of the screen, the logbook's file and the order of its towers, and that the generator finds a tower. The tests wander at random through real towers and jumbled yards and compare each scene with a model, read the digit and the rungs' colors back off the picture, compare F with pressing Z or X, compare six towers and their hints with those from before there was F, follow hints after leaving sandbags at random, answer the question with each key, read the heading and the message at each width, and play a whole tower in the built program. For the logbook, they compare it with a model, open two that were written before there was F, damage each byte of a file, run two copies at once, replace or remove it before each key, kill the program, cut the power or fail the disk as it writes, and time it with 1,000 towers logged.

@@ -1,4 +1,5 @@
 import random { Rng }
+import ./ruin
 import ./sketch { tower_of }
 
 // The cliff takes all of her sandbags, and she can leave them on either side of the pit.
@@ -52,4 +53,55 @@ test "wherever she has left sandbags that she can fetch, a hint leads home" {
     moves = find(tower, scene) else panic("it found no route with sandbags at {scene.bags}")
     expect_finishes(tower, scene, moves)
   }
+}
+
+test "in real towers, even after slips, the search by zones finds a route whenever the other does" {
+  set_time_limit(120s)
+  seed = each(0..4)
+  generated = ruin.generate(u64(seed))
+  var scene = Scene.new(generated.tower), rng = random.new(seed)
+  for done, planned in generated.route {
+    if done % 120 == 119 {
+      var wandering = copy scene
+      for _ in 0..100 {
+        move = rng.choice(Move.all) else panic("there are moves")
+        for _ in 0..rng.between(1, 6) {
+          if wandering.is_finished(generated.tower) { break }
+          _ = wandering.act(generated.tower, move) catch _ { break }
+        }
+      }
+
+      by_zones = find_by_zones(generated.tower, wandering)
+      if by_zones is some(moves) { expect_finishes(generated.tower, wandering, moves) }
+      if route.find(generated.tower, wandering) is some(quick) {
+        expect by_zones is not none and find(generated.tower, wandering) == quick
+      }
+    }
+
+    _ = scene.act(generated.tower, planned)
+  }
+}
+
+test "the search by zones can start from any rung, going up or coming down" {
+  tower = tower_of(icy_yard)
+  var scene = Scene.new(tower)
+  for move in route.find(tower, scene) else panic("it found no route") {
+    _ = scene.act(tower, move)
+    if scene.stance is not :climbing(_, _) { continue }
+    expect_finishes(tower, scene, find_by_zones(tower, scene) else panic("it found no route"))
+  }
+}
+
+test "there's no hint if she'd need more sandbags than she has" {
+  // Those that hold the first climb have to stay there, so the second can't be on ice too.
+  terrace = each("i", "%")
+  tower = tower_of(
+    "..........................V.\n"
+      + "........................####\n".repeat(7)
+      + "............{terrace.repeat(12)}####\n"
+      + "............################\n".repeat(5)
+      + "......H.....################\n"
+      + "iiiiiiiiiiii################"
+  )
+  expect (find(tower, Scene.new(tower)) is none) == (terrace == "i")
 }

@@ -1,4 +1,5 @@
-// Finds a way to finish, by trying her real moves breadth first.
+// Finds a way to finish, by trying her real moves breadth first. The generator keeps only the
+// towers that this can finish, so what it finds and what it misses must both stay as they are.
 import ./footing { Bags }
 import ./geometry { Heading, Point }
 import ./scene { Move, Scene, Stance }

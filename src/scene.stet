@@ -114,6 +114,13 @@ pub fn Scene.lean(self) -> Lean? {
   }
 }
 
+// Returns her and the ladder as they are, with every sandbag in hand and the weathervane unvisited.
+pub fn Scene.bare(self) -> Scene {
+  require @stance is not :climbing(_, _)
+
+  Scene { stance: @stance, ladder: @ladder }
+}
+
 pub fn Scene.bags_in_hand(self) -> Bags { @bags.count(bag => bag is none) }
 pub fn Scene.bags_at(self, spot: Spot) -> Bags { @bags.count(bag => bag == spot) }
 
