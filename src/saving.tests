@@ -146,6 +146,17 @@ test "each tower keeps its game, and the one that was played last opens first" w
   })
 }
 
+test "keys that come all at once with Shift-N each act on their own tower" with scenarios {
+  set_time_limit(120s)
+  scenarios.run(main.main, autostart: false, settings: on_machine, () => {
+    game = start("2", "Time 0:00")
+    listed = press(game, right.repeat(5) + "N" + right.repeat(2) + "Nl", "Logbook")
+    expect listed.lines()[1..4]
+      == ["Tower 3   under way at 0:02", "Tower 2   under way at 0:05", ""]
+    expect press(game, "lNNN" + right, "Time 0:01").contains("Tower 7")
+  })
+}
+
 test "Ctrl-C quits from the page, and the game is kept" with scenarios {
   scenarios.run(main.main, autostart: false, settings: on_machine, () => {
     game = start("2", "Time 0:00")
