@@ -1,5 +1,6 @@
 // Holds keys down in the built program, and times how long it takes to catch up.
 import exec
+import io
 import tasks
 import extra/tui
 import ./built { start_tower_2, wait_for }
@@ -11,6 +12,7 @@ const repeats = 150
 type Running { child: exec.Child, screen: tui.Pane }
 
 fn Running.new() -> Running {
+  io.remove_tree("state")
   child = start_tower_2()
   terminal = Exec.stream(child, :input) else panic("it has no terminal")
   var screen = tui.Pane.new(80, 24, 0)
@@ -58,7 +60,10 @@ fn Running.interrupt(take self, typed: Str = "") {
   while @next_output(60s) is not none {}
   if exec.wait_for_end(@child) is not :exited(130) { panic("it wasn't interrupted") }
   taken = Clock.monotonic() - began
-  if taken > 1s { panic("Ctrl-C took {taken}, after {typed}") }
+  if taken > 1s {
+    Console.print("after {typed.first_bytes(3)}, Ctrl-C took {taken}")
+    panic("Ctrl-C was slow")
+  }
 }
 
 fn hold_shift_n() {
@@ -90,7 +95,17 @@ fn tap_shift_n() {
   game.interrupt()
 }
 
+// Five seconds of repeats come all at once, as if the program had been stalled. Q would end it.
+fn flood_with_each_key() {
+  letters = "abcdefghijklmnoprstuvwxyz"
+  signs = (letters + letters.upper_ascii() + " ?\r").char_list().map(char => "{char}")
+  for key in signs + ["\x1b[A", "\x1b[B", "\x1b[C", "\x1b[D"] {
+    Running.new().interrupt(key.repeat(repeats))
+  }
+}
+
 fn main() {
+  flood_with_each_key()
   hold_shift_n()
   tap_shift_n()
 }
