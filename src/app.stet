@@ -39,6 +39,9 @@ pub type App {
   pub readonly is_warning: Bool = false,
   // Her last step when a write failed. Its key may be held down, and mustn't wipe out the warning.
   held_step: Step? = none,
+  // The presses of Shift-N that haven't been acted on. A tower takes longer to generate than a key
+  // takes to repeat, so they wait until there are no more to read, or another key comes.
+  pub readonly next_presses: Size = 0,
   // This is none unless the logbook's page is open.
   pub readonly selected_row: Size? = none,
   pub readonly has_quit: Bool = false,
@@ -187,6 +190,10 @@ pub fn App.undo(edit self) {
   if @outcome is :undone { @keeper.log_step(@game, :undo) }
 }
 
+fn App.would_lose_game(self, exit: Exit) -> Bool {
+  @game.is_under_way() and (exit is :start_over or not @keeper.is_saving())
+}
+
 // Leaves the game at once if there's nothing to lose, and otherwise asks first.
 pub fn App.ask_to_leave(edit self, exit: Exit, is_intact: Bool) {
   claim if (old @game).is_under_way()
@@ -199,8 +206,23 @@ pub fn App.ask_to_leave(edit self, exit: Exit, is_intact: Bool) {
   }
 
   @check_file(is_intact)
-  is_kept = @keeper.is_saving() and exit is not :start_over
-  if @game.is_under_way() and not is_kept { @question = exit } else { @leave(exit) }
+  if @would_lose_game(exit) { @question = exit } else { @leave(exit) }
+}
+
+pub fn App.press_next(edit self) { @next_presses += 1 }
+
+// Does what the waiting presses of Shift-N would do one by one, but opens only the last tower.
+pub fn App.catch_up(edit self, is_intact: Bool) {
+  claim if (old @game).is_under_way() and not is_intact { identical(@game, old @game) }
+
+  presses = replace(edit @next_presses, 0)
+  if presses == 0 { return }
+  @check_file(is_intact)
+  if not @would_lose_game(:next_tower) {
+    self = open(Frozen.of(ruin.generate(@game.ruin.seed +% u64(presses))), @keeper)
+  } else if presses % 2 == 1 {
+    @question = :next_tower  // Each second press only closes the question.
+  }
 }
 
 pub fn App.answer(edit self, is_yes: Bool) {

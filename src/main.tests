@@ -87,6 +87,8 @@ test "no key leaves a game that's under way, once the logbook's file no longer h
     session = ui.Session.new((80, 24))
     session.send_event(:key(key, :plain))
     state.render(edit session)
+    session.advance(1s)
+    state.render(edit session)
 
     game = state.app.game
     is_left = session.has_quit() or game.ruin.seed != 99 or game.seconds < 2

@@ -10,6 +10,10 @@ import ./scene { Move }
 import ./status
 
 const pose_time = 35ms
+
+// A timer fires only after the keys that have come, so this needn't be a wait that she'd notice.
+const catch_up_time = 1ms
+
 const notice_width = 36
 const notice_style = Style { color: :black, background: :yellow, bold: true }
 
@@ -38,7 +42,8 @@ pub fn show(edit state: App, is_intact: fn() -> Bool) {
   line(key_line())
 
   if state.effect() is :falling(_, _) and ui.every("fall", pose_time) { state.tick() }
-  if state.question is not none { ui.intercept_keys(event => take_answer(edit state, event)) }
+  if state.next_presses > 0 and ui.every("catch up", catch_up_time) { state.catch_up(is_intact()) }
+  ui.intercept_keys(event => take_key(edit state, event, is_intact))
   for move in Move.all {
     if is_pressed(keys.key_for(move)) { state.play(move) }
   }
@@ -50,7 +55,7 @@ pub fn show(edit state: App, is_intact: fn() -> Bool) {
 
   // These two leave the game, so they take Shift.
   if ui.is_pressed(:char('R')) { state.ask_to_leave(:start_over, is_intact()) }
-  if ui.is_pressed(:char('N')) { state.ask_to_leave(:next_tower, is_intact()) }
+  if ui.is_pressed(:char('N')) { state.press_next() }
   if state.has_quit { ui.quit() }
 
   if ui.is_pressed(:char('?')) { state.is_showing_help = true }
@@ -75,10 +80,16 @@ fn show_picture(state: App) {
   })
 }
 
-// Any key answers a question, and returns true so that it does nothing else. Ctrl-C is passed on.
-fn take_answer(edit state: App, event: tui.Event) -> Bool {
+// Sees each key first, and returns true if it's to do nothing else. Ctrl-C is passed on at once.
+fn take_key(edit state: App, event: tui.Event, is_intact: fn() -> Bool) -> Bool {
   :key(key, mods) = event else return false
   if key is :char('c') and mods is :ctrl { return false }
+  if state.next_presses > 0 and (key, mods) is not (:char('N'), :plain) {
+    state.catch_up(is_intact())
+  }
+
+  // Any key answers a question.
+  if state.question is none { return false }
   state.answer(key is :char('y') | :char('Y') and mods is :plain)
   true
 }

@@ -16,6 +16,9 @@ fn Player.unsaved(seed: u64) -> Player { Player.new(seed, logbook: none) }
 // Returns the text on the screen after these keys are typed.
 fn Player.press(edit self, typed: Str) -> Text {
   @session.send_keys(typed)
+  frame = @render()
+  if @state.next_presses == 0 { return frame.text() }
+  @session.advance(catch_up_time)
   @render().text()
 }
 
@@ -285,6 +288,15 @@ test "unsaved, starting over and moving on ask first, even when every move has b
 
   next = player.press("NY")
   expect next.contains("Time 0:00") and next.contains("Tower 3")
+}
+
+test "keys do the same whether they come one by one or all at once" {
+  set_time_limit(120s)
+  var slow = if each(false, true) { Player.new(2) } else { Player.unsaved(2) }
+  var quick = Player { state: slow.state, session: ui.Session.new((80, 24)) }
+  typed = each("NNNN", "dNN", "dNNN", "dNNyd", "dNNNyNd", "NN?NN", "dNNl\r")
+  for key in typed.chars { _ = slow.press("{key}") }
+  expect quick.press(typed) == slow.press("") and quick.state == slow.state
 }
 
 test "with nothing to lose, the three keys act at once" {
