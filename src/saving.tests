@@ -3,6 +3,8 @@ import io
 import extra/tui
 import server/scenarios { HostProcess, becomes_true, main_host, start_command }
 import ./keys
+import ./logbook
+import ./logbook_file
 import ./main
 import ./ruin
 import ./status { clock }
@@ -195,6 +197,20 @@ test "a damaged logbook is left untouched, and removing the folder starts afresh
     main_host().run_function(() => io.remove_tree("state/one-long-ladder"))
     quit(start("2", "Time 0:00"), right + "q")
     _ = start("2", "Time 0:01")
+  })
+}
+
+test "a quit doesn't rewrite a logbook that has a game that can't be played again" with scenarios {
+  scenarios.run(main.main, autostart: false, settings: on_machine, () => {
+    main_host().run_function(() => {
+      io.make_folders("state/one-long-ladder")
+      var file = logbook_file.open("state/one-long-ladder").0
+      file.add(logbook.Change { tower: 2, event: :played(:move(:climb_up), 1, false) })
+    })
+
+    damaged = logbook_bytes()
+    quit(start("2", unusable))
+    expect logbook_bytes() == damaged
   })
 }
 

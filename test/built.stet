@@ -5,7 +5,7 @@ import settings
 import tasks
 import extra/tui
 
-pub fn start_tower_2() -> exec.Child {
+pub fn start_tower(tower: u64) -> exec.Child {
   program = settings.program("PROGRAM") else panic("PROGRAM isn't set")
   options = exec.Start {
     input: :terminal,
@@ -16,7 +16,7 @@ pub fn start_tower_2() -> exec.Child {
     input_permit: exec.any_input(),
   }
 
-  :started(child) = exec.start("{program} 2", options) else panic("it didn't start")
+  :started(child) = exec.start("{program} {tower}", options) else panic("it didn't start")
   child
 }
 

@@ -4,7 +4,7 @@ import extra/tui
 import /src/game { Step }
 import /src/logbook { Change }
 import /src/logbook_file
-import ./built { start_tower_2, wait_for }
+import ./built { start_tower, wait_for }
 
 const towers = 1000
 const right = "\x1b[C"
@@ -30,7 +30,7 @@ fn expect_within(limit: Duration, began: MonotonicTime, what: Str) {
 
 fn play_until_killed() {
   var screen = tui.Pane.new(80, 24, 0), began = Clock.monotonic()
-  child = start_tower_2()
+  child = start_tower(2)
   terminal = Exec.stream(child, :input) else panic("it has no terminal")
   wait_for(terminal, edit screen, "Time 4:10")
   expect_within(1s, began, "starting")
@@ -53,7 +53,7 @@ fn main() {
   play_until_killed()
 
   var screen = tui.Pane.new(80, 24, 0)
-  child = start_tower_2()
+  child = start_tower(2)
   terminal = Exec.stream(child, :input) else panic("it has no terminal")
   wait_for(terminal, edit screen, "She carries on where she left off.")
   wait_for(terminal, edit screen, "Time 6:40")

@@ -3,7 +3,7 @@ import exec
 import io
 import tasks
 import extra/tui
-import ./built { start_tower_2, wait_for }
+import ./built { start_tower, wait_for }
 
 const ctrl_c = "\x03"
 const repeat_time = 33ms
@@ -13,7 +13,7 @@ type Running { child: exec.Child, screen: tui.Pane }
 
 fn Running.new() -> Running {
   io.remove_tree("state")
-  child = start_tower_2()
+  child = start_tower(2)
   terminal = Exec.stream(child, :input) else panic("it has no terminal")
   var screen = tui.Pane.new(80, 24, 0)
   wait_for(terminal, edit screen, "Tower 2")

@@ -3,7 +3,7 @@
 import exec
 import tasks
 import extra/tui
-import ./built { start_tower_2, wait_for }
+import ./built { start_tower, wait_for }
 
 table bytes_for(key_name: Str) -> Str {
   "←"     => "\x1b[D"
@@ -22,7 +22,7 @@ fn first_run(screen: Str) -> (Text, Int) {
 }
 
 fn main() {
-  child = start_tower_2()
+  child = start_tower(2)
   terminal = Exec.stream(child, :input) else panic("it has no terminal")
   var screen = tui.Pane.new(80, 24, 0)
   wait_for(terminal, edit screen, "Time 0:00")
