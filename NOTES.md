@@ -1,7 +1,7 @@
 # Notes
 
 ## Open questions about the spec
-None.
+- Should Ctrl-C cut a hint's search short? A hint may take three seconds, but Ctrl-C should act within one of any key. Today it waits for the search, and the slowest that was measured took 0.8 s.
 
 ## Rules that must always hold
 1. The ladder never passes through masonry, even partway through a swing.
@@ -39,11 +39,11 @@ None.
 - She reaches the foot, the top, a sandbag or the weathervane from the same block or the next. From the ledge she can drop a sandbag on the foot, but not get it back.
 - A wall or a drop behind the foot changes no number. Above that number she still falls, loses a minute and counts a slip.
 - In a slip she falls straight down, and the ladder skids until it lies flat, jams or comes to the edge of its floor. Its sandbags stay where they were. She can carry on from there, if she can reach it.
-- A ladder that a slip doesn't move at all is said to jolt, and is still leaning like any other. One that moves, however little, no longer leans. It's said to have fallen only if it ends level, and otherwise to have slipped.
+- A ladder that a slip doesn't move at all is said to jolt, and is still leaning like any other. One that moves, however little, no longer leans. It's said to have fallen only if it ends level, and otherwise to have slipped. A fallen ladder may lie with most of its length over nothing.
 - After any slip, ↑ and ↓ do nothing until she has tried another move, undone or asked for a hint, so a held key costs one minute only.
 - Undo doesn't give back a slip's minute, or any other time.
 - The game ends when she's under the HOME sign with the ladder, after the weathervane. The sandbags needn't come home, and nothing can be undone after that.
-- A game is under way when its clock is past 0:00 and it isn't finished. Shift-R then asks first, in the message's line, and Y drops that tower's saved game. Q and Shift-N ask too, but only in an unsaved run. Otherwise all three act at once. Ctrl-C always quits at once, and Q in the help only closes the help.
+- A game is under way when its clock is past 0:00 and it isn't finished. Shift-R then asks first, in the message's line, and Y drops that tower's saved game. Q and Shift-N ask too, but only in an unsaved run. Otherwise all three act at once. Ctrl-C always quits without asking, and Q in the help only closes the help.
 - Y, in either case, answers yes. Any other key closes the question and does nothing else, even the one that asked, Ctrl-Y or Ctrl-Z. Resizing the terminal doesn't answer it, and nor does a paste, or a key that the terminal library doesn't know, such as the keypad's middle one.
 - A heading or a message that doesn't fit has `…` in the last column, and a row of the logbook ends in one too. The ladder's line and the line of keys are just cut.
 - The advice under the picture offers a key only if its move would be allowed.

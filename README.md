@@ -23,7 +23,7 @@ It's best at 80 by 24 or larger, in a font that has Braille characters.
 | Shift-R, Shift-N | Start over, or go to the next tower |
 | ?, Q | Help, quit |
 
-While a game is under way, Shift-R asks first. Y drops that game, and any other key plays on. Ctrl-C always quits at once.
+While a game is under way, Shift-R asks first. Y drops that game, and any other key plays on. Ctrl-C always quits, as soon as any hint or tower that's being worked out is ready.
 
 Tilt the ladder toward a ledge, and a dotted line shows where it would lean. The line under the picture says how high it will hold, as in `Holds to rung 3 of 7`. A steeper angle, a rougher floor and sandbags all raise that number. The angle also decides which patch of floor the foot lands on, and a sandbag stays behind when she climbs, so the steepest lean isn't always the best. A move other than F takes a second, and a slip takes a minute.
 
@@ -73,7 +73,7 @@ These rules hold in any tower, after any moves and undos. Three things are only 
 ### Saved games and bests
 These are proved of the logbook that the running program holds in memory. Writing it to its file and reading it back are only tested, so no proof says that a game or a best survives quitting, a kill or a power cut.
 
-- **A game that's under way is thrown away only if you're asked and say yes.** Otherwise it stays in the logbook, or stays open if the run is unsaved, and its clock never goes back. Saying no changes nothing. Ctrl-C is outside this rule, and loses an unsaved game. That only Y says yes, that a yes goes ahead and that no other key ends the program unasked are only tested.
+- **A game that's under way is thrown away only if you're asked and say yes.** Otherwise it stays in the logbook, or stays open if the run is unsaved, and its clock never goes back. Saying no changes nothing. If the logbook's file is found to be gone or changed as you leave such a game, it stays open too, though finding that is only tested. Ctrl-C is outside this rule, and loses an unsaved game. That only Y says yes, that a yes goes ahead and that no other key ends the program unasked are only tested.
 - **A resumed game is the one that was left,** with everything in the same place, and the same clock, slips and undos. The logbook always has the open tower's game as it stands, and no key changes another tower's. That a good saved game is never taken for damage, and that a tower is the same in a later version, are only tested.
 - **Whatever the logbook holds, it can only open a game that her own moves and undos lead to** from the tower's start.
 - **A tower's best is the best of its logged finishes.** A finish without hints beats one with them. Otherwise the lower clock wins, and a tie keeps the old. Finishing in a saved run leaves a best that's at least as good as that finish, and nothing else changes a best. That a finish is logged with no better a clock or stars than it earned is only tested.
@@ -83,4 +83,4 @@ These are proved of the logbook that the running program holds in memory. Writin
 Each tower is played through to the finish, by the game's own moves and without a slip, before it's shown. That it has a floor at home, and room there for her and the ladder, is checked at the start of each game.
 
 ## What's only tested
-Besides what's named above: which key does what, which of several places the ladder is set down in, how far it skids, the hints, the advice, the rest of the screen, the logbook's file and the order of its towers, and that the generator finds a tower. The tests wander at random through real towers and jumbled yards and compare each scene with a model, read the digit and the rungs' colors back off the picture, compare F with pressing Z or X, compare six towers and their hints with those from before there was F, follow hints after leaving sandbags at random, answer the question with each key, read the heading and the message at each width, and play a whole tower in the built program. For the logbook, they compare it with a model, open two that were written before there was F, damage each byte of a file, run two copies at once, replace or remove it before each key, kill the program, cut the power or fail the disk as it writes, and time it with 1,000 towers logged.
+Besides what's named above: which key does what, which of several places the ladder is set down in, how far it skids, the hints, the advice, the rest of the screen, the logbook's file and the order of its towers, and that the generator finds a tower. The tests wander at random through real towers and jumbled yards and compare each scene with a model, read the digit and the rungs' colors back off the picture, compare F with pressing Z or X, compare six towers and their hints with those from before there was F, follow hints after leaving sandbags at random, answer the question with each key, read the heading and the message at each width, and look for `Not saved` at many sizes. In the built program, they play a whole tower, time a hint, and hold keys down. For the logbook, they compare it with a model, open two that were written before there was F, damage each byte of a file, run two copies at once, replace or remove it before each key, kill the program, cut the power or fail the disk as it writes, and time it with 1,000 towers logged.

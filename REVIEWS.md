@@ -1,4 +1,5 @@
 # Reviews
+The three bugs below have been mended, and README.md and NOTES.md have the owner's answers to the questions.
 
 ## 2027-01-07, at d53da76
 Two bugs were found.
