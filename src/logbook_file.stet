@@ -111,8 +111,12 @@ pub fn LogbookFile.add(edit self, change: Change) {
   @stamp = stamp_of(file)
 }
 
-// Once this returns, the changes survive a power cut too.
-pub fn LogbookFile.sync(self) { io.open_to_write(@path, create: false).sync() }
+// Once this returns, the changes survive a power cut too. So does the file's name, which an earlier
+// run may have been killed before it synced.
+pub fn LogbookFile.sync(self) {
+  io.open_to_write(@path, create: false).sync()
+  io.sync_parent(@path)
+}
 
 // Folds the changes into the first line, when the game is quit. After that, even a file that's been
 // cut short shows as damaged. It reads the file again, so that it never writes over damage.

@@ -59,14 +59,18 @@ fn State.show(edit self) {
 
 // Makes all that's in the file safe from a power cut, even if the run ended unsaved.
 fn State.close_logbook(edit self) {
+  // A sync that fails may drop the changes that compacting has to read.
+  claim before LogbookFile.compact(_) { LogbookFile.sync never called }
+
   edit file = @file else return
-  file.sync() catch _ {}
 
   // A run that's unsaved for any other reason found the logbook damaged or gone, so it's left be.
   // Every change is in the file already, so nothing is lost if this fails.
   if @app.keeper.is_saving() or @has_write_failed {
     file.compact() catch _ {}
   }
+
+  file.sync() catch _ {}
 }
 
 // Takes over the terminal, runs the view until it ends, and then puts the terminal back.
