@@ -1,8 +1,5 @@
 # Notes
 
-## Open questions about the spec
-- Should Ctrl-C cut a hint's search short? A hint may take three seconds, but Ctrl-C should act within one of any key. Today it waits for the search, and the slowest that was measured took 0.8 s.
-
 ## Rules that must always hold
 1. The ladder never passes through masonry, even partway through a swing.
 2. The ladder is rigid: it's the same length at every angle.
@@ -55,7 +52,7 @@
 - With no number, the program opens the game under way that was played last, or else a random tower. Only a move or an undo counts as playing, and not a hint, a move that's refused or starting over.
 - A finish becomes the tower's best if it has none, or beats the old one: unhinted beats hinted, and otherwise the lower clock wins. A tie keeps the old. The notice adds `A new best!`, or else the best's time.
 - L opens the logbook's page, except from the help or a question. It lists each tower that has a best or a game under way, last played first, with the top row selected. ↑ and ↓ stop at the ends, and Enter opens that tower, even the one that's open already. Esc, L or Q closes the page, and leaves the game and its message as they were. No other key but Ctrl-C acts there, not even Ctrl-Z.
-- With 1,000 towers logged, starting and opening the page each take under a second. Held keys don't lag: within a second of letting go of any key, the screen is still, and Ctrl-C has acted.
+- With 1,000 towers logged, starting and opening the page each take under a second. Held keys don't lag: within a second of letting go of any key, the screen is still, and Ctrl-C has acted. The one exception is that Ctrl-C waits for a hint's search.
 - Every press of Shift-N goes on one tower, even while it's held. The towers that the screen can't keep up with are passed over without being opened.
 - If the logbook is damaged, is over 64 MiB, can't be read or written, or is held by another running copy, the rest of that run is unsaved, and its notices name no best. So is a run with neither XDG_STATE_HOME nor HOME.
 - A change is spoiled if its line is cut short, fails its checksum or holds anything but a change. A saved game whose lines are all sound but that can't be played again is damage, which no power cut can do, and is found when its tower opens.
