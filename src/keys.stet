@@ -19,7 +19,7 @@ pub table key_for(move: Move) -> Key {
   :gather_bag          => :char('g')
 }
 
-fn key_name(move: Move) -> Text {
+pub fn key_name(move: Move) -> Text {
   match key_for(move) {
     :left => "←"
     :right => "→"

@@ -1,4 +1,5 @@
 // Reads the number back off the picture, for leans at many angles in real towers.
+import /test/samples { to_last_safe_rung }
 import ./scene { Move }
 import ./script { play }
 
@@ -113,7 +114,7 @@ test "the picture's digit is the number, and the rungs are green up to it and re
 
 test "the digit and the colors are still there after a slip that doesn't move the ladder" {
   generated = ruin.generate(4)
-  var scene = play(generated.tower, ">>>>>>>>>>>>>ddd >>>>>> >>>>zzdddzdzdd>z>zd> ^^^")
+  var scene = play(generated.tower, "{to_last_safe_rung} ↑")
   :empty_handed(_, some(lean)) = scene.stance else panic("she isn't beside a leaning ladder")
   landed = expect_shown(generated, scene, scene.ladder, lean)
   expect landed == Set.of(["ladder digit", "ladder last green"])

@@ -39,14 +39,15 @@ test "there's no route to a ledge that's higher than the ladder is long" {
 }
 
 // In tower 124, this leaves one sandbag upstairs and brings her down to another, holding the third.
-const up_and_down = ">>>>>>>>>>>>>ddddd >>>>> >>>>>zdzdzdz b^^^^^^^^^^> x>xdddx<<x <<<<<< "
-  + "<<<zzzz>>z b< <xxx>>>xxd >>>>>> >zzzzaaa vvvvvvvvvv"
+const up_and_down = "→×13 D×5 Space →×5 Space →×5 Z D Z D Z D Z Space B ↑×10 "
+  + "→ Space X → X D×3 X ←×2 X Space ←×6 Space ←×3 Z×4 →×2 Z "
+  + "Space B ← Space ← X×3 →×3 X×2 D Space →×6 Space → Z×4 A×3 Space ↓×10"
 
 test "it fetches a sandbag from upstairs, when she has put down all the others" {
   set_time_limit(120s)
   tower = ruin.generate(124).tower
-  expect find(tower, play(tower, up_and_down + "b g")) is not none
-  expect find(tower, play(tower, up_and_down + "b ")) is not none
+  expect find(tower, play(tower, "{up_and_down} B Space G")) is not none
+  expect find(tower, play(tower, "{up_and_down} B Space")) is not none
 }
 
 // Wanders until she has put down her last sandbag. She never slips or drops one from a ledge, so
