@@ -2,6 +2,7 @@
 import sockets { FakeSignals }
 import system { FakeDisk, FakeEnv, FakeLog, FakeStdin, FakeStdout }
 import unix { FakeTerminal }
+import /test/typing { typed }
 import ./keyboard { every_key }
 
 with Env = FakeEnv.new(),
@@ -12,28 +13,28 @@ with Env = FakeEnv.new(),
   Stdout, Console = FakeStdout.new(),
   Terminal = FakeTerminal.new()
 
-test "q and then y quits, and the terminal is put back" {
-  // If the q were lost, the program would rightly keep running.
+test "Q and then Y quits, and the terminal is put back" {
+  // If the Q were lost, the program would rightly keep running.
   run_as_written()
-  Stdin.after(1s, "z")
-  Stdin.after(2s, "q")
-  Stdin.after(3s, "y")
+  Stdin.after(1s, typed("Z"))
+  Stdin.after(2s, typed("Q"))
+  Stdin.after(3s, typed("Y"))
   expect main() == 0 and Terminal.mode is :normal
   expect Stdout.out.contains("weathervane")
 }
 
 test "Ctrl-C isn't a success" {
   run_as_written()
-  Stdin.after(1s, "\x03")
+  Stdin.after(1s, typed("Ctrl-C"))
   expect main() == 130
 }
 
 test "Ctrl-C quits at once while she's being asked" {
   run_as_written()
   Env.arguments = ["2"]
-  Stdin.after(1s, "\x1b[C")
-  Stdin.after(2s, "q")
-  Stdin.after(3s, "\x03")
+  Stdin.after(1s, typed("→"))
+  Stdin.after(2s, typed("Q"))
+  Stdin.after(3s, typed("Ctrl-C"))
   expect main() == 130
 }
 
@@ -52,7 +53,7 @@ test "it says so if there's no terminal" {
 test "a number chooses the tower" {
   run_as_written()
   Env.arguments = ["4141"]
-  Stdin.after(1s, "q")
+  Stdin.after(1s, typed("Q"))
   expect main() == 0 and Stdout.out.contains("4141")
 }
 
@@ -71,7 +72,7 @@ test "no key leaves a game that's under way, once the logbook's file no longer h
   (file, logbook) = logbook_file.open("state")
   var start = State { app: App.new(Frozen.of(ruin.generate(98)), logbook), file }
   var session = ui.Session.new((80, 24))
-  session.send_keys("dNdd" + each("", "l", "l\x1b[B", "?", "R"))
+  session.send_keys(typed("D Shift-N D×2 " + each("", "L", "L ↓", "?", "Shift-R")))
   start.render(edit session)
   expect start.app.keeper.logbook?.towers() == [99, 98]
 

@@ -9,10 +9,10 @@ import ./picture
 import ./scene { Move }
 import ./status
 
-const pose_time = 35ms
+pub const pose_time = 35ms
 
 // A timer fires only after the keys that have come, so this needn't be a wait that she'd notice.
-const catch_up_time = 1ms
+pub const catch_up_time = 1ms
 
 const notice_width = 36
 const notice_style = Style { color: :black, background: :yellow, bold: true }

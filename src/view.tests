@@ -1,124 +1,71 @@
-// A Session runs the view with no terminal.
 import random
+import /test/samples { between_two_sandbags, jolt_by_a_drop, to_last_safe_rung }
+import /test/typing { presses_in }
 import ./handling
 import ./keyboard { every_key }
 import ./logbook { Logbook }
-import ./ruin
-
-type Player { state: App, session: ui.Session }
-
-fn Player.new(seed: u64, size: (Int, Int) = (80, 24), logbook: Logbook? = Logbook.new()) -> Player {
-  Player { state: App.new(Frozen.of(ruin.generate(seed)), logbook), session: ui.Session.new(size) }
-}
-
-fn Player.unsaved(seed: u64) -> Player { Player.new(seed, logbook: none) }
-
-// Returns the text on the screen after these keys are typed.
-fn Player.press(edit self, typed: Str) -> Text {
-  @session.send_keys(typed)
-  frame = @render()
-  if @state.next_presses == 0 { return frame.text() }
-  @session.advance(catch_up_time)
-  @render().text()
-}
-
-fn Player.render(edit self) -> Frame {
-  @session.render((edit provider) => with ui.View = edit provider { show(edit @state, () => true) })
-}
-
-fn Player.make(edit self, moves: [Move]) -> Text {
-  for move in moves { @session.send_event(:key(keys.key_for(move), :plain)) }
-  @press("")
-}
-
-// Follows the route until it's about to put down its first sandbag.
-fn Player.reach_first_sandbag(edit self) -> Text {
-  route = copy @state.game.ruin.route
-  @make(route[..route.find(:drop_bag) else panic("it needs no sandbag")])
-}
-
-// Plays the route from the start without drawing each move, and returns the last screen.
-fn Player.finish(edit self) -> Text {
-  for move in copy @state.game.ruin.route { @state.play(move) }
-  @press("")
-}
-
-const up = "\x1b[A"
-const down = "\x1b[B"
-const right = "\x1b[C"
-const left = "\x1b[D"
-const escape = "\x1b"
-
-// These read a screen of 24 rows.
-fn ladder_row(screen: Str) -> Text { screen.lines()[21] }
-fn message_row(screen: Str) -> Text { screen.lines()[22] }
-
-// Returns the rows of the logbook's page.
-fn rows(screen: Str) -> List<Text> {
-  screen.lines().filter(row => row.starts_with("Tower ")).map(row => "{row}")
+import ./playing/player { Player }
+import ./screen {
+  carries_on, carrying_level, how_to_answer, ladder_row, message_row, not_saved, page_rows,
+  scene_rows, warning,
 }
 
 test "the first screen has the goal, the clock and the keys" {
   var player = Player.new(0)
-  screen = player.press("")
+  screen = player.screen()
   expect screen.contains("Reach the weathervane   Sandbags 3   Time 0:00")
   expect screen.contains("HOME") and screen.contains("L log") and screen.contains("Q quit")
 }
 
 test "a swing that's blocked shows the block, and takes no time" {
   var player = Player.new(0)
-  screen = player.press("zZ")
+  screen = player.press("Z Shift-Z")
   expect screen.contains("Clunk!") and screen.contains("><") and screen.contains("Time 0:01")
 }
 
-const carrying_level = "She's carrying the ladder level."
-
-// Returns the picture and the ladder's line.
-fn scene_rows(screen: Str) -> Text { screen.lines()[1..22].join("\n") }
-
-// Returns those rows after she has backed away from tower 2, and these keys are typed.
-fn scene_in_the_open(typed: Str) -> Text {
+// She backs away from tower 2 and presses the keys. Returns the picture and the ladder's line.
+fn scene_in_the_open(keys: Str) -> Text {
   var player = Player.new(2)
-  scene_rows(player.press(left + left + typed))
+  scene_rows(player.press("←×2 {keys}"))
 }
 
 test "F levels a ladder that's tilted right, and one U takes it back but for its time" {
   var player = Player.new(2)
-  tilted = player.press(left + left + "dddddzzz")
+  tilted = player.press("←×2 D×5 Z×3")
   expect ladder_row(tilted) == "She's carrying the ladder at 37°." and tilted.contains("Time 0:10")
 
-  leveled = player.press("f")
+  leveled = player.press("F")
   expect ladder_row(leveled) == carrying_level and leveled.contains("Time 0:13")
-  expect scene_rows(leveled) == scene_in_the_open("ddddd")
+  expect scene_rows(leveled) == scene_in_the_open("D×5")
 
-  undone = player.press("u")
+  undone = player.press("U")
   expect scene_rows(undone) == scene_rows(tilted) and undone.contains("Time 0:13")
-  again = player.press("F")
+  again = player.press("Shift-F")
   expect scene_rows(again) == scene_rows(leveled) and again.contains("Time 0:16")
 }
 
 test "a ladder that's tilted left comes out on her left, and an upright one on her right" {
   var player = Player.new(2)
-  (typed, like) = each(("ddddd" + "z".repeat(10), "aaaaa"), ("aaaaa" + "x".repeat(8), "ddddd"))
-  leveled = player.press(left + left + typed + "f")
+  (keys, like) = each(("D×5 Z×10", "A×5"), ("A×5 X×8", "D×5"))
+  leveled = player.press("←×2 {keys} F")
   expect ladder_row(leveled) == carrying_level and leveled.contains("Time 0:23")
   expect scene_rows(leveled) == scene_in_the_open(like)
 }
 
 test "F is refused if the ladder is level already, or she isn't holding it" {
   var player = Player.new(2)
-  screen = player.press("f")
+  screen = player.press("F")
   expect message_row(screen) == "It's level already." and screen.contains("Time 0:00")
-  expect message_row(player.press("u")) == "There's nothing to undo."
-  laid = player.press(" f")
+  expect message_row(player.press("U")) == "There's nothing to undo."
+  laid = player.press("Space F")
   expect message_row(laid) == "She isn't holding the ladder." and laid.contains("Time 0:01")
 }
 
 test "an F that's blocked partway shows the block, and changes nothing" {
   var player = Player.new(2)
-  _ = player.press(left + left + "ddddd" + "z".repeat(8) + right.repeat(4))
+  _ = player.press("←×2 D×5 Z×8 →×4")
   (game, keeper) = (copy player.state.game, copy player.state.keeper)
-  screen = player.press("f")
+  screen = player.press("F")
   expect message_row(screen).starts_with("Clunk!") and screen.contains("><")
   expect player.state.game == game and player.state.keeper == keeper
 }
@@ -127,65 +74,59 @@ test "she climbs as many rungs as the screen says, slips on the next, and can un
   var player = Player.new(u64(each(0..4)))
   (_, some(rest)) = player.reach_first_sandbag().cut_text("Holds to rung ") else panic("no number")
   highest = rest[..1].to_int() else panic("no number")
-  on_highest = player.press(up.repeat(highest))
+  on_highest = player.press("↑×{highest}")
   expect on_highest.contains("She's on rung {highest}, and the foot is creaking.")
 
   seconds = player.state.game.seconds
-  expect player.press(up.repeat(5)).contains("The ladder slips!")
+  expect player.press("↑×5").contains("The ladder slips!")
   expect player.state.effect() is :falling(_, _) and player.state.game.seconds == seconds + 60
   for _ in 0..100 {
     player.session.advance(pose_time)
-    _ = player.press("")
+    _ = player.screen()
   }
 
   expect player.state.effect() is :nothing
-  expect player.press("u").lines()[1..22] == on_highest.lines()[1..22]
+  expect scene_rows(player.press("U")) == scene_rows(on_highest)
 }
 
 const jolted = "The ladder jolts and throws her off! That cost a minute. Press U to undo."
 
 test "a slip with a wall behind the foot leaves the ladder leaning" {
   var player = Player.new(4)
-  _ = player.press(right.repeat(13) + "ddd " + right.repeat(6) + " " + right.repeat(4))
-  thrown = player.press("zzdddzdzdd{right}z{right}zd{right} " + up.repeat(3))
+  thrown = player.press("{to_last_safe_rung} ↑")
   expect thrown.contains("Time 1:47") and player.state.game.slips == 1
   expect ladder_row(thrown).starts_with("Holds to rung 2 of 7") and message_row(thrown) == jolted
-  expect player.press(up.repeat(5)) == thrown and player.press(down) == thrown
+  expect player.press("↑×5") == thrown and player.press("↓") == thrown
 
-  weighted = player.press("b")
+  weighted = player.press("B")
   expect weighted.contains("Time 1:48") and ladder_row(weighted).starts_with("Holds to rung 3 of 7")
-  expect player.press(up.repeat(3)).contains("Time 1:51")
+  expect player.press("↑×3").contains("Time 1:51")
   expect player.state.game.scene.stance is :climbing(3, _)
 
-  again = player.press(up)
+  again = player.press("↑")
   expect again.contains("Time 2:51") and message_row(again) == jolted
-  expect player.press("u").contains("Time 2:51")
+  expect player.press("U").contains("Time 2:51")
   expect player.state.game.scene.stance is :climbing(3, _)
-}
-
-// The keys for a slip in tower 15.
-fn jolt_by_a_drop() -> Text {
-  "{right.repeat(13)}ddd {right.repeat(6)} {right}zddzzzddddz{right}{right} {up}{up}"
 }
 
 test "a slip with a drop behind the foot leaves the ladder leaning" {
   var player = Player.new(15)
-  thrown = player.press(jolt_by_a_drop())
+  thrown = player.press(jolt_by_a_drop)
   expect thrown.contains("Time 1:40")
   expect ladder_row(thrown).starts_with("Holds to rung 1 of 5") and message_row(thrown) == jolted
-  expect player.press(left + up).contains("Time 1:42")
+  expect player.press("← ↑").contains("Time 1:42")
   expect player.state.game.scene.stance is :climbing(1, _)
 }
 
 test "a ladder that skids and jams has slipped, but hasn't fallen" {
   var player = Player.new(4)
-  skidding = player.press(right.repeat(12) + "xxx " + down)
+  skidding = player.press("→×12 X×3 Space ↓")
   expect skidding.contains("Time 1:16")
   expect ladder_row(skidding) == "Its foot skids out from under her."
   expect message_row(skidding) == "The ladder slips! That cost a minute. Press U to undo."
-  expect ladder_row(player.press("g"))
+  expect ladder_row(player.press("G"))
     == "The ladder has slipped, and won't hold her until she sets it down again."
-  expect message_row(player.press(up)) == "The ladder isn't leaning on anything."
+  expect message_row(player.press("↑")) == "The ladder isn't leaning on anything."
 }
 
 test "the gauge, the advice and the count of sandbags keep up with the number" {
@@ -194,15 +135,15 @@ test "the gauge, the advice and the count of sandbags keep up with the number" {
   expect bare.contains("Holds to rung 7 of 9 #######xx  48° on stone, with 0 sandbags")
   expect bare.contains("Sandbags 3") and bare.contains("It won't hold all the way.")
 
-  weighted = player.press("b")
+  weighted = player.press("B")
   expect weighted.contains("Holds to rung 9 of 9 #########  48° on stone, with 1 sandbag")
   expect weighted.contains("Sandbags 2") and weighted.contains("↑ climbs.")
 }
 
 test "at the edge of the pit, she isn't told to lay the ladder where it won't lie" {
   var player = Player.new(0)
-  screen = player.press("aaa" + right.repeat(20) + "ad")
-  expect player.press(" ").contains("it needs a clear floor under each end")
+  screen = player.press("A×3 →×20 A D")
+  expect player.press("Space").contains("it needs a clear floor under each end")
   expect not screen.contains("Space lays it flat")
 }
 
@@ -226,95 +167,102 @@ test "the number is on the screen before every step onto the ladder, all the way
   }
 
   expect screen.contains("Home in")
-  expect player.press("zu") == screen
+  expect player.press("Z U") == screen
 }
 
 test "the number that's previewed is the one that she gets" {
   var player = Player.new(1), screen = ""
   at_foot = player.reach_first_sandbag()
   (_, some(leaning)) = at_foot.cut_text("Holds to") else panic("no number")
-  while player.state.game.scene.lean() is not none { screen = player.press("u") }
+  while player.state.game.scene.lean() is not none { screen = player.press("U") }
   expect screen.contains("Would hold to{leaning.lines()[0]}")
 }
 
 test "only capital R and N throw the game away" {
   var player = Player.new(u64.max_value())
-  expect player.press("zrn").contains("Time 0:01")
-  expect player.press("Ry").contains("Time 0:00") and player.state.game.ruin.seed == u64.max_value()
-  expect player.press("N").contains("Tower 0")
+  expect player.press("Z R N").contains("Time 0:01")
+  expect player.press("Shift-R Y").contains("Time 0:00")
+    and player.state.game.ruin.seed == u64.max_value()
+  expect player.press("Shift-N").contains("Tower 0")
 }
-
-const how_to_answer = "and lose this game? Y for yes, any other key to play on."
 
 test "in an unsaved run, Q asks first, and any key but Y plays on" {
   var player = Player.unsaved(2)
-  hinted = player.press(right.repeat(5) + "h")
+  hinted = player.press("→×5 H")
   expect hinted.contains("Time 0:05") and message_row(hinted).starts_with("Hint: press ")
-  expect message_row(player.press("q")) == "Quit, {how_to_answer}"
-  expect player.press(right) == hinted
-  expect player.press("qqy") == hinted and not player.session.has_quit()
+  expect message_row(player.press("Q")) == "Quit, {how_to_answer}"
+  expect player.press("→") == hinted
+  expect player.press("Q×2 Y") == hinted and not player.session.has_quit()
 
-  _ = player.press("qy")
+  _ = player.press("Q Y")
   expect player.session.has_quit()
 }
 
 test "resizing the terminal or pasting doesn't answer the question" {
   var player = Player.unsaved(2)
-  asking = player.press(right + "q")
+  asking = player.press("→ Q")
   player.session.resize((100, 30))
-  expect player.press("").contains(how_to_answer)
+  expect player.screen().contains(how_to_answer)
   player.session.resize((80, 24))
   player.session.send_event(:paste("y"))
-  expect player.press("") == asking and not player.session.has_quit()
+  expect player.screen() == asking and not player.session.has_quit()
 }
 
 test "a question leaves the number showing, and the news of a slip still stops a held key" {
   var player = Player.unsaved(15)
-  thrown = player.press(jolt_by_a_drop())
-  expect ladder_row(player.press("q")) == ladder_row(thrown)
-  expect player.press(left + up.repeat(5)) == thrown
+  thrown = player.press(jolt_by_a_drop)
+  expect ladder_row(player.press("Q")) == ladder_row(thrown)
+  expect player.press("← ↑×5") == thrown
 }
 
 test "unsaved, starting over and moving on ask first, even when every move has been undone" {
   var player = Player.unsaved(2)
-  first = player.press("")
-  expect message_row(player.press(right.repeat(5) + "R")) == "Start over, {how_to_answer}"
-  expect player.press("y") == first
+  first = player.screen()
+  expect message_row(player.press("→×5 Shift-R")) == "Start over, {how_to_answer}"
+  expect player.press("Y") == first
 
-  undone = player.press(right + "u")
+  undone = player.press("→ U")
   expect undone.contains("Time 0:01") and undone.contains("Tower 2")
-  expect message_row(player.press("N")) == "Go to the next tower, {how_to_answer}"
-  expect player.press("N") == undone
+  expect message_row(player.press("Shift-N")) == "Go to the next tower, {how_to_answer}"
+  expect player.press("Shift-N") == undone
 
-  next = player.press("NY")
+  next = player.press("Shift-N Shift-Y")
   expect next.contains("Time 0:00") and next.contains("Tower 3")
 }
 
 test "keys do the same whether they come one by one or all at once" {
   set_time_limit(120s)
   var slow = if each(false, true) { Player.new(2) } else { Player.unsaved(2) }
-  var quick = Player { state: slow.state, session: ui.Session.new((80, 24)) }
-  typed = each("NNNN", "dNN", "dNNN", "dNNyd", "dNNNyNd", "NN?NN", "dNNl\r")
-  for key in typed.chars { _ = slow.press("{key}") }
-  expect quick.press(typed) == slow.press("") and quick.state == slow.state
+  var quick = Player.at(slow.state)
+  keys = each(
+    "Shift-N×4",
+    "D Shift-N×2",
+    "D Shift-N×3",
+    "D Shift-N×2 Y D",
+    "D Shift-N×3 Y Shift-N D",
+    "Shift-N×2 ? Shift-N×2",
+    "D Shift-N×2 L Enter",
+  )
+  for key in presses_in(keys) { _ = slow.press(key) }
+  expect quick.press(keys) == slow.screen() and quick.state == slow.state
 }
 
 test "with nothing to lose, the three keys act at once" {
   set_time_limit(120s)
   var player = Player.new(2)
-  first = player.press("")
+  first = player.screen()
   if each(false, true) {
     for move in copy player.state.game.ruin.route { player.state.play(move) }
-    expect player.press("").contains("The job is done")
+    expect player.screen().contains("The job is done")
   }
 
-  key = each("R", "N", "q")
+  key = each("Shift-R", "Shift-N", "Q")
   screen = player.press(key)
-  expect player.session.has_quit() == (key == "q")
-  if key == "R" { expect screen == first }
-  if key == "N" {
+  expect player.session.has_quit() == (key == "Q")
+  if key == "Shift-R" { expect screen == first }
+  if key == "Shift-N" {
     expect screen.contains("Time 0:00") and screen.contains("Tower 3")
-    _ = player.press("q")
+    _ = player.press("Q")
     expect player.session.has_quit()
   }
 }
@@ -322,15 +270,14 @@ test "with nothing to lose, the three keys act at once" {
 test "no key loses an unsaved game that's under way, but for Y just after she has been asked" {
   set_time_limit(120s)
   var start = Player.unsaved(2)
-  playing = start.press(right.repeat(5) + "h")
-  typed = each("", "?", "?q", "q", "Q", "R", "N", "qq", "Rz")
+  playing = start.press("→×5 H")
+  keys = each("", "?", "? Q", "Q", "Shift-Q", "Shift-R", "Shift-N", "Q×2", "Shift-R Z")
   for key in every_key() {
     for mods in [tui.Mods.plain, :ctrl, :alt] {
       if key == :char('c') and mods is :ctrl { continue }
-      var player = Player { state: start.state, session: ui.Session.new((80, 24)) }
-      is_asked = message_row(player.press(typed)).ends_with(how_to_answer)
-      player.session.send_event(:key(key, mods))
-      screen = player.press("")
+      var player = Player.at(start.state)
+      is_asked = message_row(player.press(keys)).ends_with(how_to_answer)
+      screen = player.press_key(key, mods)
 
       game = player.state.game
       is_lost = player.session.has_quit() or game.ruin.seed != 2 or game.seconds < 5
@@ -344,30 +291,25 @@ test "no key loses an unsaved game that's under way, but for Y just after she ha
 test "no key loses a saved game, but for Y just after Shift-R has asked" {
   set_time_limit(120s)
   var start = Player.new(2)
-  _ = start.press(right.repeat(5))
-  typed = each("", "R")
+  _ = start.press("→×5")
+  keys = each("", "Shift-R")
   for key in every_key() {
-    var player = Player { state: start.state, session: ui.Session.new((80, 24)) }
-    _ = player.press(typed)
-    player.session.send_event(:key(key, :plain))
-    expect player.press("").contains(how_to_answer) == (typed == "" and key == :char('R'))
+    var player = Player.at(start.state)
+    _ = player.press(keys)
+    expect player.press_key(key).contains(how_to_answer) == (keys == "" and key == :char('R'))
 
     saved = player.state.keeper.logbook?.game(2)
     is_kept = saved is some(game) and game.steps.first_items(5) == start.state.game.steps
-    expect is_kept != (typed == "R" and key is :char('y') | :char('Y'))
+    expect is_kept != (keys == "Shift-R" and key is :char('y') | :char('Y'))
   }
 }
 
-const unusable = "The logbook can't be used, so this game won't be saved."
-
 test "an unsaved run says so whenever a tower opens, and for L" {
   var player = Player.unsaved(2)
-  expect message_row(player.press("")) == unusable
-  expect message_row(player.press(right)) != unusable
-  expect message_row(player.press(each("Ny", "Ry", "l", "hl"))) == unusable
+  expect message_row(player.screen()) == warning
+  expect message_row(player.press("→")) != warning
+  expect message_row(player.press(each("Shift-N Y", "Shift-R Y", "L", "H L"))) == warning
 }
-
-const not_saved = "Not saved"
 
 test "whatever the keys and the size, `Not saved` shows just if the run is unsaved" {
   set_time_limit(120s)
@@ -375,8 +317,7 @@ test "whatever the keys and the size, `Not saved` shows just if the run is unsav
   for turn in 0..300 {
     if turn == 100 { player.state.stop_saving() }
     player.session.resize((rng.between(9, 100), rng.between(1, 30)))
-    player.session.send_event(:key(rng.choice(every_key()) else panic("there are keys"), :plain))
-    screen = player.press("")
+    screen = player.press_key(rng.choice(every_key()) else panic("there are keys"))
     if not player.state.is_showing_help { expect screen.contains(not_saved) == (turn >= 100) }
     if player.session.has_quit() { player = Player.new(2, logbook: player.state.keeper.logbook) }
   }
@@ -389,10 +330,10 @@ fn is_her_or_ladder(char: Char) -> Bool {
 // Expects an unsaved run's screen to differ from this saved one's only by `Not saved`, over the
 // scenery. Returns the column that those words begin in.
 fn expect_nothing_hidden(state: App) -> Size {
-  var player = Player { state, session: ui.Session.new((80, 24)) }
-  saved = player.press("").lines().map(row => row.pad_end(80).char_list())
+  var player = Player.at(state)
+  saved = player.screen().lines().map(row => row.pad_end(80).char_list())
   player.state.stop_saving()
-  unsaved = player.press("").lines()
+  unsaved = player.screen().lines()
   row = unsaved.find_where(text => text.contains(not_saved)) else panic("it isn't marked")
   first = unsaved[row].cut_text(not_saved).0.char_count()
   expect 1 <= row <= 20 and not saved[row][first..first + not_saved.size].any(is_her_or_ladder)
@@ -431,17 +372,17 @@ test "a saved game that legal moves couldn't reach is damage, and nothing more i
   var forged = Logbook.new()
   forged.apply(logbook.Change { tower: 3, event: :played(:move(:climb_up), 1, false) })
   var player = Player.new(2, logbook: forged)
-  opened = player.press("N")
-  expect opened.contains("Time 0:00") and message_row(opened) == unusable
-  expect message_row(player.press(right + "q")) == "Quit, {how_to_answer}"
+  opened = player.press("Shift-N")
+  expect opened.contains("Time 0:00") and message_row(opened) == warning
+  expect message_row(player.press("→ Q")) == "Quit, {how_to_answer}"
   expect player.state.take_unwritten() == []
 }
 
 test "a tower's number that's cut off doesn't pass for another tower's" {
   var player = Player.new(u64.max_value())
-  expect player.press("").lines()[0].ends_with("Tower 1844674407370…")
+  expect player.screen().lines()[0].ends_with("Tower 1844674407370…")
   player.session.resize((86, 24))
-  expect player.press("").lines()[0].ends_with("Tower 18446744073709551615")
+  expect player.screen().lines()[0].ends_with("Tower 18446744073709551615")
 }
 
 test "at any width, the heading is whole or has an ellipsis in the last column" {
@@ -451,22 +392,22 @@ test "at any width, the heading is whole or has an ellipsis in the last column" 
     for rows in [4, 24] {
       player.session.resize((columns, rows))
       expected = if whole.size <= columns { whole } else { "{whole[..columns - 1]}…" }
-      expect player.press("").lines()[0] == expected
+      expect player.screen().lines()[0] == expected
     }
   }
 }
 
 test "a hint's count that's cut off doesn't pass for another count" {
   var player = Player.new(2, (20, 24))
-  expect message_row(player.press("h")) == "Hint: press → 13 ti…"
+  expect message_row(player.press("H")) == "Hint: press → 13 ti…"
 }
 
 test "at any width, the message is whole or has an ellipsis, and the lines around it are just cut" {
   var player = Player.new(2)
-  wide = player.press(each("", "h", "{right}R")).lines().map(row => row.char_list())
+  wide = player.press(each("", "H", "→ Shift-R")).lines().map(row => row.char_list())
   for columns in 1..=90 {
     player.session.resize((columns, 24))
-    rows = player.press("").lines()
+    rows = player.screen().lines()
     for row in 21..24 {
       var expected = copy wide[row].first_items(columns)
       if row == 22 and wide[row].size > columns { expected[columns - 1] = '…' }
@@ -478,18 +419,18 @@ test "at any width, the message is whole or has an ellipsis, and the lines aroun
 test "a screen of any size can be drawn" {
   var player = Player.new(0)
   _ = player.reach_first_sandbag()
-  _ = player.press(each("", "l"))
+  _ = player.press(each("", "L"))
   for columns in [0, 1, 2, 7, 79, 81, 300] {
     for rows in [0, 1, 4, 5, 25, 100] {
       player.session.resize((columns, rows))
-      expect player.press("").lines().size <= rows
+      expect player.screen().lines().size <= rows
     }
   }
 }
 
 test "a hint lasts while it's followed, and leads home from wherever she has wandered" {
   var player = Player.new(3)
-  expect player.press("dddzzzh").contains("Hint: press ")
+  expect player.press("D×3 Z×3 H").contains("Hint: press ")
   while player.state.outcome is :hinted(moves) and moves.first() is some(move) {
     _ = player.make([move])
   }
@@ -500,47 +441,39 @@ test "a hint lasts while it's followed, and leads home from wherever she has wan
 // A search takes a good part of a second, so one for each repeat would run out of time.
 test "holding H down gives the same hint, and doesn't freeze the game" {
   var player = Player.new(2)
-  hinted = player.press("h")
+  hinted = player.press("H")
   for _ in 0..5000 { player.state.hint() }
-  expect hinted.contains("Hint: press ") and player.press("h") == hinted
+  expect hinted.contains("Hint: press ") and player.press("H") == hinted
 }
 
 test "a hint ends when she does something else" {
   var player = Player.new(3)
-  expect player.press("h").contains("Hint: press →") and not player.press("z").contains("Hint:")
+  expect player.press("H").contains("Hint: press →") and not player.press("Z").contains("Hint:")
 }
 
 test "a hint doesn't name F, and F ends it" {
   var player = Player.new(2)
-  expect player.press(left + left + "dddddzzzh").contains("Hint: press ")
+  expect player.press("←×2 D×5 Z×3 H").contains("Hint: press ")
   expect player.state.outcome is :hinted(moves) and not moves.has(:level_ladder)
-  leveled = player.press("f")
+  leveled = player.press("F")
   expect ladder_row(leveled) == carrying_level and not leveled.contains("Hint:")
 }
 
 test "F ends a hint even in place of the one X that it names" {
   var player = Player.new(2)
-  expect player.press(left + left + "dddddzh" + right.repeat(15)).contains("Hint: press X, then")
-  leveled = player.press("f")
+  expect player.press("←×2 D×5 Z H →×15").contains("Hint: press X, then")
+  leveled = player.press("F")
   expect ladder_row(leveled) == carrying_level and not leveled.contains("Hint:")
 }
 
 test "a hint sends her back for sandbags that she has wasted" {
   var player = Player.new(2)
   _ = player.reach_first_sandbag()
-  _ = player.press("bbb" + up.repeat(9) + " ")
+  _ = player.press("B×3 ↑×9 Space")
   expect player.state.game.scene.stance is :carrying(_)
 
-  _ = player.press("h")
+  _ = player.press("H")
   expect player.state.outcome is :hinted(moves) and moves.has(:gather_bag)
-}
-
-// In tower 5095, these keys put a needless sandbag under two leans, and end between them.
-fn between_two_sandbags() -> Text {
-  typed = ">>>>>>>>>>>>>ddddd >>>>>>>> >>>>>>>>>>>>>>>>>>>zddddzdzdz>z>z>zzzzzz b^^^^^^^^^< "
-    + "z<z<z<<<<z<<<aaaaaaaaaa <<<<<< <<<<<xaaxaxax<x<x<xxxxxx b"
-    + " z>>z>z>z>z>z>zz>zzzzdddd >>>>>>>>"
-  typed.replace(">", right).replace("<", left).replace("^", up)
 }
 
 // Returns the last screen.
@@ -552,28 +485,28 @@ fn Player.follow_hint(edit self) -> Text {
 test "a hint fetches two sandbags that lie on either side of her" {
   set_time_limit(120s)
   var player = Player.new(5095)
-  expect player.press(between_two_sandbags()).contains("Sandbags 1   Time 2:52")
-  expect player.press("h").contains("Hint: press ")
+  expect player.press(between_two_sandbags).contains("Sandbags 1   Time 2:52")
+  expect player.press("H").contains("Hint: press ")
   expect player.follow_hint().contains("without a slip!")
 }
 
 test "four steps from there, the hint is the one that it always was" {
   set_time_limit(120s)
   var player = Player.new(5095)
-  hinted = player.press(between_two_sandbags() + left.repeat(4) + "h")
+  hinted = player.press("{between_two_sandbags} ←×4 H")
   expect message_row(hinted) == "Hint: press ← 12 times, then G, then → 4 times."
   expect player.follow_hint().contains("Home in 10:25, without a slip!")
 }
 
 test "the help fits the screen, and takes the keys until it's closed" {
   var player = Player.new(0)
-  screen = player.press("?zhl")
+  screen = player.press("? Z H L")
   expect screen.contains("Reach the weathervane, and then") and screen.contains("Esc closes this.")
   expect screen.contains("After a hint") and screen.contains("two stars at most")
   expect screen.contains("L        the logbook")
   expect screen.contains("F        level it, at a second for each Z or X that it saves")
   expect screen.contains("╭ One Long Ladder") and screen.contains("╯")
-  expect not player.press("q").contains("Esc closes") and not player.session.has_quit()
+  expect not player.press("Q").contains("Esc closes") and not player.session.has_quit()
   expect player.state.game.seconds == 0
 }
 
@@ -590,16 +523,16 @@ test "a finished game gets fewer stars for a longer time, and two at most after 
   }
 
   for move in route { player.state.play(move) }
-  screen = player.press("")
+  screen = player.screen()
   expect screen.contains("The job is done") and screen.contains("with hints") == is_hinted
   expect screen.contains(if is_hinted and wasted_pars == 0 { "★ ★ ☆" } else { stars })
 }
 
 test "undo doesn't clear the mark of a hint, but starting over does" {
   var player = Player.new(2)
-  _ = player.press(right + "huu")
+  _ = player.press("→ H U×2")
   expect player.state.game.is_hinted
-  _ = player.press("Ry")
+  _ = player.press("Shift-R Y")
   expect not player.state.game.is_hinted
 }
 
@@ -607,29 +540,28 @@ test "a finish is the best if it's the first, the first without hints, or quicke
   set_time_limit(120s)
   var player = Player.new(4)
   games: List<(Text, Text, Text, List<Text>)> = [
-    ("h", "7:27", "★ ★ ☆", ["with hints", "A new best!"]),
-    (right + "u", "7:28", "★ ★ ★", ["A new best!"]),
-    (right + "u", "7:28", "★ ★ ★", ["Best 7:28"]),
-    ("h", "7:27", "★ ★ ☆", ["with hints", "Best 7:28"]),
+    ("H", "7:27", "★ ★ ☆", ["with hints", "A new best!"]),
+    ("→ U", "7:28", "★ ★ ★", ["A new best!"]),
+    ("→ U", "7:28", "★ ★ ★", ["Best 7:28"]),
+    ("H", "7:27", "★ ★ ☆", ["with hints", "Best 7:28"]),
     ("", "7:27", "★ ★ ★", ["A new best!"]),
   ]
 
-  for (typed, time, stars, news) in games {
-    _ = player.press(typed)
+  for (keys, time, stars, news) in games {
+    _ = player.press(keys)
     screen = player.finish()
     expect screen.contains("Home in {time}") and screen.contains(stars)
     for line in ["with hints", "A new best!", "Best 7:28"] {
       expect screen.contains(line) == news.has(line)
     }
 
-    expect player.press("R").contains("Time 0:00")
+    expect player.press("Shift-R").contains("Time 0:00")
   }
 
-  expect rows(player.press(right.repeat(3) + "l"))
-    == ["Tower 4   best 7:27 ★★★   under way at 0:03"]
-  _ = player.press(escape)
-  expect message_row(player.press("R")) == "Start over, {how_to_answer}"
-  expect rows(player.press("yl")) == ["Tower 4   best 7:27 ★★★"]
+  expect page_rows(player.press("→×3 L")) == ["Tower 4   best 7:27 ★★★   under way at 0:03"]
+  _ = player.press("Esc")
+  expect message_row(player.press("Shift-R")) == "Start over, {how_to_answer}"
+  expect page_rows(player.press("Y L")) == ["Tower 4   best 7:27 ★★★"]
 }
 
 test "in an unsaved run the notice names no best, even if only the last write failed" {
@@ -637,16 +569,16 @@ test "in an unsaved run the notice names no best, even if only the last write fa
   _ = player.finish()
   if player.state.keeper.is_saving() {
     player.state.stop_saving()
-    expect message_row(player.press("")) == unusable
+    expect message_row(player.screen()) == warning
   }
 
-  screen = player.press("u")
+  screen = player.press("U")
   expect screen.contains("★ ★ ★") and not screen.lower_ascii().contains("best")
   expect message_row(screen).starts_with("Home in 7:27")
 }
 
 // Towers 1 to `count` have each been played for a second, in turn.
-fn logbook_of(count: Int) -> Logbook {
+fn towers_under_way(count: Int) -> Logbook {
   var played = Logbook.new()
   for tower in 1..=count {
     played.apply(logbook.Change { tower: u64(tower), event: :played(:move(:walk_right), 1, false) })
@@ -658,32 +590,31 @@ fn logbook_of(count: Int) -> Logbook {
 fn Player.selected(edit self) -> Text { ui.highlighted_text(@render()).trim() }
 
 test "the selection starts at the top, scrolls, and stops at the ends" {
-  var player = Player.new(0, logbook: logbook_of(30))
-  _ = player.press("l" + up)
+  var player = Player.new(0, logbook: towers_under_way(30))
+  _ = player.press("L ↑")
   for tower in reverse 1..=30 {
     expect player.selected() == "Tower {tower}   under way at 0:01"
-    _ = player.press(down)
+    _ = player.press("↓")
   }
 
   expect player.selected().starts_with("Tower 1 ")
-  expect rows(player.press("ll"))[0].starts_with("Tower 30 ")
+  expect page_rows(player.press("L×2"))[0].starts_with("Tower 30 ")
   expect player.selected().starts_with("Tower 30 ")
-  opened = player.press(down.repeat(40) + up + "\r")
-  expect opened.contains("Tower 2") and message_row(opened) == "She carries on where she left off."
+  opened = player.press("↓×40 ↑ Enter")
+  expect opened.contains("Tower 2") and message_row(opened) == carries_on
 }
 
 test "on the page no other key acts, and closing it leaves the game and its message" {
   set_time_limit(120s)
-  var start = Player.new(2, logbook: logbook_of(3))
-  playing = start.press(right + "h")
-  listed = start.press("l" + down)
+  var start = Player.new(2, logbook: towers_under_way(3))
+  playing = start.press("→ H")
+  listed = start.press("L ↓")
   for key in every_key() {
     for mods in [tui.Mods.plain, :ctrl, :alt] {
       if (key, mods) is (:char('c'), :ctrl) | (:up | :down | :enter, :plain) { continue }
-      var player = Player { state: start.state, session: ui.Session.new((80, 24)) }
-      player.session.send_event(:key(key, mods))
+      var player = Player.at(start.state)
       closes = key is :escape | :char('l' | 'L' | 'q' | 'Q') and mods is :plain
-      expect player.press("") == if closes { playing } else { listed }
+      expect player.press_key(key, mods) == if closes { playing } else { listed }
       expect player.state == start.state or closes
       expect not player.session.has_quit()
     }
@@ -691,24 +622,24 @@ test "on the page no other key acts, and closing it leaves the game and its mess
 }
 
 test "a hint, a move that's refused or nothing to undo doesn't count as playing" {
-  var player = Player.new(1, logbook: logbook_of(3))
-  _ = player.press("uNh" + up + "l")
+  var player = Player.new(1, logbook: towers_under_way(3))
+  _ = player.press("U Shift-N H ↑ L")
   expect player.state.keeper.logbook?.towers() == [1, 3, 2]
   expect player.state.keeper.logbook?.game(2)?.is_hinted == true
-  expect rows(player.press(down + down + "\r" + "ul"))[0].starts_with("Tower 2 ")
-  _ = player.press(down + "\r" + "ul")
+  expect page_rows(player.press("↓×2 Enter U L"))[0].starts_with("Tower 2 ")
+  _ = player.press("↓ Enter U L")
   expect player.state.keeper.logbook?.towers() == [2, 1, 3]
 }
 
 test "a hint at 0:00 is saved with her first move, and not before" {
   var player = Player.new(2)
-  expect player.press("hl").contains("Nothing in the logbook yet.")
-  _ = player.press("\r{down}l{right}l\r")
+  expect player.press("H L").contains("Nothing in the logbook yet.")
+  _ = player.press("Enter ↓ L → L Enter")
   expect player.state.outcome is :resumed and player.state.game.is_hinted
 }
 
 test "the page opens the tower that's just been finished at 0:00" {
   var player = Player.new(4)
   _ = player.finish()
-  expect player.press("l\r").contains("Time 0:00")
+  expect player.press("L Enter").contains("Time 0:00")
 }
