@@ -1,14 +1,15 @@
+// What's on the screen as a whole. The tests of each rule that's played through the view are in
+// playing/.
 import random
-import /test/samples { between_two_sandbags, jolt_by_a_drop, to_last_safe_rung }
-import /test/typing { presses_in }
 import ./handling
 import ./keyboard { every_key }
-import ./logbook { Logbook }
-import ./playing/player { Player }
+import ./logbook { Change, Logbook }
 import ./screen {
-  carries_on, carrying_level, how_to_answer, ladder_row, message_row, not_saved, page_rows,
-  scene_rows, warning,
+  carries_on, how_to_answer, ladder_row, message_row, not_saved, page_rows, warning,
 }
+import /test/samples { jolt_by_a_drop }
+import /test/typing { presses_in }
+import ./playing/player { Player }
 
 test "the first screen has the goal, the clock and the keys" {
   var player = Player.new(0)
@@ -23,159 +24,11 @@ test "a swing that's blocked shows the block, and takes no time" {
   expect screen.contains("Clunk!") and screen.contains("><") and screen.contains("Time 0:01")
 }
 
-// She backs away from tower 2 and presses the keys. Returns the picture and the ladder's line.
-fn scene_in_the_open(keys: Str) -> Text {
-  var player = Player.new(2)
-  scene_rows(player.press("←×2 {keys}"))
-}
-
-test "F levels a ladder that's tilted right, and one U takes it back but for its time" {
-  var player = Player.new(2)
-  tilted = player.press("←×2 D×5 Z×3")
-  expect ladder_row(tilted) == "She's carrying the ladder at 37°." and tilted.contains("Time 0:10")
-
-  leveled = player.press("F")
-  expect ladder_row(leveled) == carrying_level and leveled.contains("Time 0:13")
-  expect scene_rows(leveled) == scene_in_the_open("D×5")
-
-  undone = player.press("U")
-  expect scene_rows(undone) == scene_rows(tilted) and undone.contains("Time 0:13")
-  again = player.press("Shift-F")
-  expect scene_rows(again) == scene_rows(leveled) and again.contains("Time 0:16")
-}
-
-test "a ladder that's tilted left comes out on her left, and an upright one on her right" {
-  var player = Player.new(2)
-  (keys, like) = each(("D×5 Z×10", "A×5"), ("A×5 X×8", "D×5"))
-  leveled = player.press("←×2 {keys} F")
-  expect ladder_row(leveled) == carrying_level and leveled.contains("Time 0:23")
-  expect scene_rows(leveled) == scene_in_the_open(like)
-}
-
-test "F is refused if the ladder is level already, or she isn't holding it" {
-  var player = Player.new(2)
-  screen = player.press("F")
-  expect message_row(screen) == "It's level already." and screen.contains("Time 0:00")
-  expect message_row(player.press("U")) == "There's nothing to undo."
-  laid = player.press("Space F")
-  expect message_row(laid) == "She isn't holding the ladder." and laid.contains("Time 0:01")
-}
-
-test "an F that's blocked partway shows the block, and changes nothing" {
-  var player = Player.new(2)
-  _ = player.press("←×2 D×5 Z×8 →×4")
-  (game, keeper) = (copy player.state.game, copy player.state.keeper)
-  screen = player.press("F")
-  expect message_row(screen).starts_with("Clunk!") and screen.contains("><")
-  expect player.state.game == game and player.state.keeper == keeper
-}
-
-test "she climbs as many rungs as the screen says, slips on the next, and can undo it" {
-  var player = Player.new(u64(each(0..4)))
-  (_, some(rest)) = player.reach_first_sandbag().cut_text("Holds to rung ") else panic("no number")
-  highest = rest[..1].to_int() else panic("no number")
-  on_highest = player.press("↑×{highest}")
-  expect on_highest.contains("She's on rung {highest}, and the foot is creaking.")
-
-  seconds = player.state.game.seconds
-  expect player.press("↑×5").contains("The ladder slips!")
-  expect player.state.effect() is :falling(_, _) and player.state.game.seconds == seconds + 60
-  for _ in 0..100 {
-    player.session.advance(pose_time)
-    _ = player.screen()
-  }
-
-  expect player.state.effect() is :nothing
-  expect scene_rows(player.press("U")) == scene_rows(on_highest)
-}
-
-const jolted = "The ladder jolts and throws her off! That cost a minute. Press U to undo."
-
-test "a slip with a wall behind the foot leaves the ladder leaning" {
-  var player = Player.new(4)
-  thrown = player.press("{to_last_safe_rung} ↑")
-  expect thrown.contains("Time 1:47") and player.state.game.slips == 1
-  expect ladder_row(thrown).starts_with("Holds to rung 2 of 7") and message_row(thrown) == jolted
-  expect player.press("↑×5") == thrown and player.press("↓") == thrown
-
-  weighted = player.press("B")
-  expect weighted.contains("Time 1:48") and ladder_row(weighted).starts_with("Holds to rung 3 of 7")
-  expect player.press("↑×3").contains("Time 1:51")
-  expect player.state.game.scene.stance is :climbing(3, _)
-
-  again = player.press("↑")
-  expect again.contains("Time 2:51") and message_row(again) == jolted
-  expect player.press("U").contains("Time 2:51")
-  expect player.state.game.scene.stance is :climbing(3, _)
-}
-
-test "a slip with a drop behind the foot leaves the ladder leaning" {
-  var player = Player.new(15)
-  thrown = player.press(jolt_by_a_drop)
-  expect thrown.contains("Time 1:40")
-  expect ladder_row(thrown).starts_with("Holds to rung 1 of 5") and message_row(thrown) == jolted
-  expect player.press("← ↑").contains("Time 1:42")
-  expect player.state.game.scene.stance is :climbing(1, _)
-}
-
-test "a ladder that skids and jams has slipped, but hasn't fallen" {
-  var player = Player.new(4)
-  skidding = player.press("→×12 X×3 Space ↓")
-  expect skidding.contains("Time 1:16")
-  expect ladder_row(skidding) == "Its foot skids out from under her."
-  expect message_row(skidding) == "The ladder slips! That cost a minute. Press U to undo."
-  expect ladder_row(player.press("G"))
-    == "The ladder has slipped, and won't hold her until she sets it down again."
-  expect message_row(player.press("↑")) == "The ladder isn't leaning on anything."
-}
-
-test "the gauge, the advice and the count of sandbags keep up with the number" {
-  var player = Player.new(0)
-  bare = player.reach_first_sandbag()
-  expect bare.contains("Holds to rung 7 of 9 #######xx  48° on stone, with 0 sandbags")
-  expect bare.contains("Sandbags 3") and bare.contains("It won't hold all the way.")
-
-  weighted = player.press("B")
-  expect weighted.contains("Holds to rung 9 of 9 #########  48° on stone, with 1 sandbag")
-  expect weighted.contains("Sandbags 2") and weighted.contains("↑ climbs.")
-}
-
 test "at the edge of the pit, she isn't told to lay the ladder where it won't lie" {
   var player = Player.new(0)
   screen = player.press("A×3 →×20 A D")
   expect player.press("Space").contains("it needs a clear floor under each end")
   expect not screen.contains("Space lays it flat")
-}
-
-test "the gauge is green for the rungs that hold, and red for the rest" {
-  var player = Player.new(0)
-  _ = player.reach_first_sandbag()
-  colors = status.ladder_line(player.state).first_items(3).map(run => run.style.color)
-  expect colors == [picture.danger_color, picture.safe_color, picture.danger_color]
-}
-
-test "the number is on the screen before every step onto the ladder, all the way home" {
-  set_time_limit(120s)
-  var player = Player.new(2, (each(20, 80), 12)), screen = ""
-  for move in copy player.state.game.ruin.route {
-    if move is :climb_up | :climb_down {
-      lean = player.state.game.scene.lean() else panic("it isn't leaning")
-      expect screen.contains("Holds to rung {lean.top} of {lean.top}")
-    }
-
-    screen = player.make([move])
-  }
-
-  expect screen.contains("Home in")
-  expect player.press("Z U") == screen
-}
-
-test "the number that's previewed is the one that she gets" {
-  var player = Player.new(1), screen = ""
-  at_foot = player.reach_first_sandbag()
-  (_, some(leaning)) = at_foot.cut_text("Holds to") else panic("no number")
-  while player.state.game.scene.lean() is not none { screen = player.press("U") }
-  expect screen.contains("Would hold to{leaning.lines()[0]}")
 }
 
 test "only capital R and N throw the game away" {
@@ -370,7 +223,7 @@ test "`Not saved` hides neither her, the ladder nor any words, however high she 
 
 test "a saved game that legal moves couldn't reach is damage, and nothing more is written" {
   var forged = Logbook.new()
-  forged.apply(logbook.Change { tower: 3, event: :played(:move(:climb_up), 1, false) })
+  forged.apply(Change { tower: 3, event: :played(:move(:climb_up), 1, false) })
   var player = Player.new(2, logbook: forged)
   opened = player.press("Shift-N")
   expect opened.contains("Time 0:00") and message_row(opened) == warning
@@ -428,76 +281,6 @@ test "a screen of any size can be drawn" {
   }
 }
 
-test "a hint lasts while it's followed, and leads home from wherever she has wandered" {
-  var player = Player.new(3)
-  expect player.press("D×3 Z×3 H").contains("Hint: press ")
-  while player.state.outcome is :hinted(moves) and moves.first() is some(move) {
-    _ = player.make([move])
-  }
-
-  expect player.state.game.is_finished()
-}
-
-// A search takes a good part of a second, so one for each repeat would run out of time.
-test "holding H down gives the same hint, and doesn't freeze the game" {
-  var player = Player.new(2)
-  hinted = player.press("H")
-  for _ in 0..5000 { player.state.hint() }
-  expect hinted.contains("Hint: press ") and player.press("H") == hinted
-}
-
-test "a hint ends when she does something else" {
-  var player = Player.new(3)
-  expect player.press("H").contains("Hint: press →") and not player.press("Z").contains("Hint:")
-}
-
-test "a hint doesn't name F, and F ends it" {
-  var player = Player.new(2)
-  expect player.press("←×2 D×5 Z×3 H").contains("Hint: press ")
-  expect player.state.outcome is :hinted(moves) and not moves.has(:level_ladder)
-  leveled = player.press("F")
-  expect ladder_row(leveled) == carrying_level and not leveled.contains("Hint:")
-}
-
-test "F ends a hint even in place of the one X that it names" {
-  var player = Player.new(2)
-  expect player.press("←×2 D×5 Z H →×15").contains("Hint: press X, then")
-  leveled = player.press("F")
-  expect ladder_row(leveled) == carrying_level and not leveled.contains("Hint:")
-}
-
-test "a hint sends her back for sandbags that she has wasted" {
-  var player = Player.new(2)
-  _ = player.reach_first_sandbag()
-  _ = player.press("B×3 ↑×9 Space")
-  expect player.state.game.scene.stance is :carrying(_)
-
-  _ = player.press("H")
-  expect player.state.outcome is :hinted(moves) and moves.has(:gather_bag)
-}
-
-// Returns the last screen.
-fn Player.follow_hint(edit self) -> Text {
-  while @state.outcome is :hinted(moves) and moves.first() is some(move) { @state.play(move) }
-  @press("")
-}
-
-test "a hint fetches two sandbags that lie on either side of her" {
-  set_time_limit(120s)
-  var player = Player.new(5095)
-  expect player.press(between_two_sandbags).contains("Sandbags 1   Time 2:52")
-  expect player.press("H").contains("Hint: press ")
-  expect player.follow_hint().contains("without a slip!")
-}
-
-test "four steps from there, the hint is the one that it always was" {
-  set_time_limit(120s)
-  var player = Player.new(5095)
-  hinted = player.press("{between_two_sandbags} ←×4 H")
-  expect message_row(hinted) == "Hint: press ← 12 times, then G, then → 4 times."
-  expect player.follow_hint().contains("Home in 10:25, without a slip!")
-}
-
 test "the help fits the screen, and takes the keys until it's closed" {
   var player = Player.new(0)
   screen = player.press("? Z H L")
@@ -510,78 +293,11 @@ test "the help fits the screen, and takes the keys until it's closed" {
   expect player.state.game.seconds == 0
 }
 
-test "a finished game gets fewer stars for a longer time, and two at most after a hint" {
-  set_time_limit(120s)
-  var player = Player.new(0)
-  route = copy player.state.game.ruin.route
-  (wasted_pars, stars) = each((0, "★ ★ ★"), (1, "★ ★ ☆"), (3, "★ ☆ ☆"))
-  is_hinted = each(false, true)
-  if is_hinted { player.state.hint() }
-  for _ in 0..wasted_pars * route.size {
-    player.state.play(:walk_left)
-    player.state.undo()
-  }
-
-  for move in route { player.state.play(move) }
-  screen = player.screen()
-  expect screen.contains("The job is done") and screen.contains("with hints") == is_hinted
-  expect screen.contains(if is_hinted and wasted_pars == 0 { "★ ★ ☆" } else { stars })
-}
-
-test "undo doesn't clear the mark of a hint, but starting over does" {
-  var player = Player.new(2)
-  _ = player.press("→ H U×2")
-  expect player.state.game.is_hinted
-  _ = player.press("Shift-R Y")
-  expect not player.state.game.is_hinted
-}
-
-test "a finish is the best if it's the first, the first without hints, or quicker" {
-  set_time_limit(120s)
-  var player = Player.new(4)
-  games: List<(Text, Text, Text, List<Text>)> = [
-    ("H", "7:27", "★ ★ ☆", ["with hints", "A new best!"]),
-    ("→ U", "7:28", "★ ★ ★", ["A new best!"]),
-    ("→ U", "7:28", "★ ★ ★", ["Best 7:28"]),
-    ("H", "7:27", "★ ★ ☆", ["with hints", "Best 7:28"]),
-    ("", "7:27", "★ ★ ★", ["A new best!"]),
-  ]
-
-  for (keys, time, stars, news) in games {
-    _ = player.press(keys)
-    screen = player.finish()
-    expect screen.contains("Home in {time}") and screen.contains(stars)
-    for line in ["with hints", "A new best!", "Best 7:28"] {
-      expect screen.contains(line) == news.has(line)
-    }
-
-    expect player.press("Shift-R").contains("Time 0:00")
-  }
-
-  expect page_rows(player.press("→×3 L")) == ["Tower 4   best 7:27 ★★★   under way at 0:03"]
-  _ = player.press("Esc")
-  expect message_row(player.press("Shift-R")) == "Start over, {how_to_answer}"
-  expect page_rows(player.press("Y L")) == ["Tower 4   best 7:27 ★★★"]
-}
-
-test "in an unsaved run the notice names no best, even if only the last write failed" {
-  var player = if each(false, true) { Player.new(4) } else { Player.unsaved(4) }
-  _ = player.finish()
-  if player.state.keeper.is_saving() {
-    player.state.stop_saving()
-    expect message_row(player.screen()) == warning
-  }
-
-  screen = player.press("U")
-  expect screen.contains("★ ★ ★") and not screen.lower_ascii().contains("best")
-  expect message_row(screen).starts_with("Home in 7:27")
-}
-
 // Towers 1 to `count` have each been played for a second, in turn.
 fn towers_under_way(count: Int) -> Logbook {
   var played = Logbook.new()
   for tower in 1..=count {
-    played.apply(logbook.Change { tower: u64(tower), event: :played(:move(:walk_right), 1, false) })
+    played.apply(Change { tower: u64(tower), event: :played(:move(:walk_right), 1, false) })
   }
 
   played

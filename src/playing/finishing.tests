@@ -1,0 +1,70 @@
+// The stars and the bests that a finished game earns.
+import /src/screen { how_to_answer, message_row, page_rows, warning }
+import ./player { Player }
+
+test "a finished game gets fewer stars for a longer time, and two at most after a hint" {
+  set_time_limit(120s)
+  var player = Player.new(0)
+  route = copy player.state.game.ruin.route
+  (wasted_pars, stars) = each((0, "★ ★ ★"), (1, "★ ★ ☆"), (3, "★ ☆ ☆"))
+  is_hinted = each(false, true)
+  if is_hinted { player.state.hint() }
+  for _ in 0..wasted_pars * route.size {
+    player.state.play(:walk_left)
+    player.state.undo()
+  }
+
+  for move in route { player.state.play(move) }
+  screen = player.screen()
+  expect screen.contains("The job is done") and screen.contains("with hints") == is_hinted
+  expect screen.contains(if is_hinted and wasted_pars == 0 { "★ ★ ☆" } else { stars })
+}
+
+test "undo doesn't clear the mark of a hint, but starting over does" {
+  var player = Player.new(2)
+  _ = player.press("→ H U×2")
+  expect player.state.game.is_hinted
+  _ = player.press("Shift-R Y")
+  expect not player.state.game.is_hinted
+}
+
+test "a finish is the best if it's the first, the first without hints, or quicker" {
+  set_time_limit(120s)
+  var player = Player.new(4)
+  games: List<(Text, Text, Text, List<Text>)> = [
+    ("H", "7:27", "★ ★ ☆", ["with hints", "A new best!"]),
+    ("→ U", "7:28", "★ ★ ★", ["A new best!"]),
+    ("→ U", "7:28", "★ ★ ★", ["Best 7:28"]),
+    ("H", "7:27", "★ ★ ☆", ["with hints", "Best 7:28"]),
+    ("", "7:27", "★ ★ ★", ["A new best!"]),
+  ]
+
+  for (keys, time, stars, news) in games {
+    _ = player.press(keys)
+    screen = player.finish()
+    expect screen.contains("Home in {time}") and screen.contains(stars)
+    for line in ["with hints", "A new best!", "Best 7:28"] {
+      expect screen.contains(line) == news.has(line)
+    }
+
+    expect player.press("Shift-R").contains("Time 0:00")
+  }
+
+  expect page_rows(player.press("→×3 L")) == ["Tower 4   best 7:27 ★★★   under way at 0:03"]
+  _ = player.press("Esc")
+  expect message_row(player.press("Shift-R")) == "Start over, {how_to_answer}"
+  expect page_rows(player.press("Y L")) == ["Tower 4   best 7:27 ★★★"]
+}
+
+test "in an unsaved run the notice names no best, even if only the last write failed" {
+  var player = if each(false, true) { Player.new(4) } else { Player.unsaved(4) }
+  _ = player.finish()
+  if player.state.keeper.is_saving() {
+    player.state.stop_saving()
+    expect message_row(player.screen()) == warning
+  }
+
+  screen = player.press("U")
+  expect screen.contains("★ ★ ★") and not screen.lower_ascii().contains("best")
+  expect message_row(screen).starts_with("Home in 7:27")
+}
