@@ -5,6 +5,9 @@ pub const carrying_level = "She's carrying the ladder level."
 pub const warning = "The logbook can't be used, so this game won't be saved."
 pub const not_saved = "Not saved"
 pub const how_to_answer = "and lose this game? Y for yes, any other key to play on."
+pub const quit_question = "Quit, {how_to_answer}"
+pub const start_over_question = "Start over, {how_to_answer}"
+pub const next_question = "Go to the next tower, {how_to_answer}"
 
 // Returns the picture and the ladder's line.
 pub fn scene_rows(screen: Str) -> Text { screen.lines()[1..22].join("\n") }

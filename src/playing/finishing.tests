@@ -1,5 +1,5 @@
 // The stars and the bests that a finished game earns.
-import /src/screen { how_to_answer, message_row, page_rows, warning }
+import /src/screen { message_row, page_rows, start_over_question, warning }
 import ./player { Player }
 
 test "a finished game gets fewer stars for a longer time, and two at most after a hint" {
@@ -52,7 +52,7 @@ test "a finish is the best if it's the first, the first without hints, or quicke
 
   expect page_rows(player.press("→×3 L")) == ["Tower 4   best 7:27 ★★★   under way at 0:03"]
   _ = player.press("Esc")
-  expect message_row(player.press("Shift-R")) == "Start over, {how_to_answer}"
+  expect message_row(player.press("Shift-R")) == start_over_question
   expect page_rows(player.press("Y L")) == ["Tower 4   best 7:27 ★★★"]
 }
 

@@ -1,7 +1,9 @@
 // Q, Shift-R and Shift-N, and the question that they ask before losing a game.
 import extra/tui
 import /src/keyboard { every_key }
-import /src/screen { how_to_answer, ladder_row, message_row }
+import /src/screen {
+  how_to_answer, ladder_row, message_row, next_question, quit_question, start_over_question,
+}
 import /test/samples { jolt_by_a_drop }
 import /test/typing { presses_in }
 import ./player { Player }
@@ -55,7 +57,7 @@ test "in an unsaved run, Q asks first, and any key but Y plays on" {
   var player = Player.unsaved(2)
   hinted = player.press("→×5 H")
   expect hinted.contains("Time 0:05") and message_row(hinted).starts_with("Hint: press ")
-  expect message_row(player.press("Q")) == "Quit, {how_to_answer}"
+  expect message_row(player.press("Q")) == quit_question
   expect player.press("→") == hinted
   expect player.press("Q×2 Y") == hinted and not player.session.has_quit()
 
@@ -66,12 +68,12 @@ test "in an unsaved run, Q asks first, and any key but Y plays on" {
 test "in an unsaved run, Shift-R and Shift-N ask first, even when every move has been undone" {
   var player = Player.unsaved(2)
   first = player.screen()
-  expect message_row(player.press("→×5 Shift-R")) == "Start over, {how_to_answer}"
+  expect message_row(player.press("→×5 Shift-R")) == start_over_question
   expect player.press("Y") == first
 
   undone = player.press("→ U")
   expect undone.contains("Time 0:01") and undone.contains("Tower 2")
-  expect message_row(player.press("Shift-N")) == "Go to the next tower, {how_to_answer}"
+  expect message_row(player.press("Shift-N")) == next_question
   expect player.press("Shift-N") == undone
 
   next = player.press("Shift-N Shift-Y")

@@ -5,7 +5,7 @@ import /src/handling
 import /src/keyboard { every_key }
 import /src/logbook { Change, Logbook }
 import /src/scene { Move }
-import /src/screen { how_to_answer, message_row, not_saved, warning }
+import /src/screen { message_row, not_saved, quit_question, warning }
 import ./player { Player }
 
 test "an unsaved run says so whenever a tower opens, and for L" {
@@ -21,7 +21,7 @@ test "a saved game that legal moves couldn't reach is damage, and nothing more i
   var player = Player.new(2, logbook: forged)
   opened = player.press("Shift-N")
   expect opened.contains("Time 0:00") and message_row(opened) == warning
-  expect message_row(player.press("→ Q")) == "Quit, {how_to_answer}"
+  expect message_row(player.press("→ Q")) == quit_question
   expect player.state.take_unwritten() == []
 }
 
