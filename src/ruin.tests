@@ -50,8 +50,8 @@ fn fingerprint(seed: u64) -> Text {
   crc.crc32(0, facts).hex(8)
 }
 
-// Saved games and best times depend on these, which were taken from the version before F.
-test "each tower, par, rung number and hint is as it has always been" {
+// Saved games and best times depend on these, which were taken from an earlier version.
+test "a tower's number gives the same tower, par, rung numbers and hint in every version" {
   set_time_limit(120s)
   seed = each(0..6)
   expect fingerprint(u64(seed))

@@ -19,3 +19,9 @@ pub fn message_row(screen: Str) -> Text { screen.lines()[22] }
 pub fn page_rows(screen: Str) -> List<Text> {
   screen.lines().filter(row => row.starts_with("Tower ")).map(row => "{row}")
 }
+
+// Returns the seconds on a clock that's under a minute, or none if nothing has been drawn.
+pub fn seconds_on(screen: Str) -> Int? {
+  (_, some(rest)) = screen.cut_text("Time 0:") else return none
+  rest.first_bytes(2).to_int()
+}
