@@ -1,4 +1,4 @@
-// The stars and the bests that a finished game earns.
+// Finishing a game, and the stars and the bests that it earns.
 import /src/screen { message_row, page_rows, start_over_question, warning }
 import ./player { Player }
 
@@ -67,4 +67,38 @@ test "in an unsaved run the notice names no best, even if only the last write fa
   screen = player.press("U")
   expect screen.contains("★ ★ ★") and not screen.lower_ascii().contains("best")
   expect message_row(screen).starts_with("Home in 7:27")
+}
+
+test "one and a half times par is the last second for three stars, and three times par for two" {
+  set_time_limit(120s)
+  var player = Player.new(2)
+  expect player.screen().contains("(par 8:42)")
+  (wasted, time, stars) = each(
+    (261, "13:03", "★ ★ ★"),
+    (262, "13:04", "★ ★ ☆"),
+    (1044, "26:06", "★ ★ ☆"),
+    (1045, "26:07", "★ ☆ ☆"),
+  )
+  _ = player.press("→ U ".repeat(wasted))
+  finished = player.finish()
+  expect finished.contains("Home in {time},") and finished.contains(stars)
+  expect page_rows(player.press("L")) == ["Tower 2   best {time} {stars.replace(" ", "")}"]
+}
+
+test "the weathervane changes her goal, and she can't go home without the ladder" {
+  set_time_limit(120s)
+  var player = Player.new(2)
+  route = copy player.state.game.ruin.route
+  expect player.make(route[..267]).starts_with("Reach the weathervane")
+  at_vane = player.make([route[267]])
+  expect at_vane.starts_with("Bring the ladder home") and at_vane.contains("Time 4:28")
+  expect message_row(at_vane)
+    == "She sets the weathervane straight. Now go home, and bring the ladder."
+
+  var rest = copy route[268..]
+  rest.remove(rest.find_last_where(move => move is :set_down_or_pick_up) else panic("no Space"))
+  at_home = player.make(rest)
+  expect at_home.contains("Time 8:41")
+  expect message_row(at_home) == "She can't go home without the ladder."
+  expect player.press("→×11 Space ←×11").contains("Home in 9:04, without a slip!")
 }

@@ -1,4 +1,5 @@
 // The help, which covers the game until it's closed.
+import /src/screen { carrying_level, ladder_row }
 import ./player { Player }
 
 test "the help fits the screen, and takes the keys until it's closed" {
@@ -11,4 +12,12 @@ test "the help fits the screen, and takes the keys until it's closed" {
   expect screen.contains("╭ One Long Ladder") and screen.contains("╯")
   expect not player.press("Q").contains("Esc closes") and not player.session.has_quit()
   expect player.state.game.seconds == 0
+}
+
+test "Enter, Space, ? and Esc each close the help, and do nothing else" {
+  var player = Player.new(2)
+  first = player.screen()
+  expect player.press("?").contains("Esc closes this.")
+  closed = player.press(each("Enter", "Space", "?", "Esc"))
+  expect closed == first and closed.contains("Time 0:00") and ladder_row(closed) == carrying_level
 }

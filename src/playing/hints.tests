@@ -72,3 +72,16 @@ test "a hint for two sandbags takes the quick route, where there is one" {
   expect message_row(hinted) == "Hint: press ← 12 times, then G, then → 4 times."
   expect player.follow_hint().contains("Home in 10:25, without a slip!")
 }
+
+test "a hint that finds nothing costs no star" {
+  set_time_limit(120s)
+  var player = Player.new(6)
+  expect player.press("→×12 X×3 Space ↓").contains("Time 1:16") and player.state.game.slips == 1
+  expect message_row(player.press("H"))
+    == "No way on was found from here. U undoes, and Shift-R starts over."
+
+  _ = player.press("U×17")
+  finished = player.finish()
+  expect finished.contains("Home in 11:15, with 1 slip!") and finished.contains("★ ★ ★")
+  expect not finished.contains("with hints")
+}

@@ -1,7 +1,7 @@
 // The logbook's file is removed or replaced during play.
 import io
 import server/scenarios { main_host }
-import /src/screen { next_question, not_saved, quit_question, warning }
+import /src/screen { next_question, not_saved, quit_question, start_over_question, warning }
 import ./machine { logbook_bytes, logbook_path, on_new_machine, press, quit, screen_of, start }
 
 // Plays tower 2 and quits, and then takes away the logbook that it leaves.
@@ -50,6 +50,29 @@ test "Q, Shift-N and L notice that the logbook has been removed" with scenarios 
     // No write failed, so even the move that she made last clears the warning.
     if key != "L" { press(game, "N", warning) }
     expect not press(game, "→", "Time 0:06").contains(warning)
+  })
+}
+
+test "Shift-R notices that the logbook has been removed, before it's answered" with scenarios {
+  on_new_machine(() => {
+    game = start("2", "Time 0:00")
+    press(game, "→×5", "Time 0:05")
+    scenarios.remove_file(logbook_path)
+    expect press(game, "Shift-R", start_over_question).contains(not_saved)
+    expect press(game, "N", warning).contains("Time 0:05")
+  })
+}
+
+test "a Shift-N that comes with another key notices that the logbook has been removed"
+    with scenarios {
+  on_new_machine(() => {
+    game = start("2", "Time 0:00")
+    press(game, "→×5", "Time 0:05")
+    scenarios.remove_file(logbook_path)
+
+    // The → only closes the question.
+    shown = press(game, "Shift-N →", warning)
+    expect ["Tower 2", "Time 0:05", not_saved].all(text => shown.contains(text))
   })
 }
 

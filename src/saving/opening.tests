@@ -1,9 +1,10 @@
 // Where the logbook is, and what makes it unusable from the start.
+import file_details
 import io
 import server/scenarios { main_host }
 import /src/logbook { Change }
 import /src/logbook_file
-import /src/screen { quit_question, warning }
+import /src/screen { not_saved, quit_question, warning }
 import ./machine {
   logbook_bytes, logbook_folder, logbook_path, on_new_machine, press, quit, screen_of, start,
 }
@@ -13,6 +14,43 @@ test "with no XDG_STATE_HOME, the logbook is under HOME" with scenarios {
   on_new_machine(settings, () => {
     quit(start("2", "Time 0:00"), "→ Q")
     expect scenarios.read_file("home/.local/state/one-long-ladder/logbook") is not none
+  })
+}
+
+test "with neither XDG_STATE_HOME nor HOME, the run is unsaved" with scenarios {
+  on_new_machine([], () => {
+    game = start("2", warning)
+    expect screen_of(game).contains(not_saved)
+    press(game, "→ Q", quit_question)
+  })
+}
+
+// Saves a game in tower 2 at 0:05. Then moves `path` to another folder, and leaves a link to it.
+fn save_behind_link(path: Path) {
+  quit(start("2", "Time 0:00"), "→×5 Q")
+  main_host().run_function(() => {
+    io.make_folders("/elsewhere")
+    io.rename(path, "/elsewhere/moved")
+    file_details.make_symlink("/elsewhere/moved", path)
+  })
+}
+
+test "a logbook that's a link to a file in another folder isn't used or changed" with scenarios {
+  on_new_machine(() => {
+    save_behind_link(logbook_path)
+    linked = scenarios.read_file("/elsewhere/moved") else panic("it wasn't moved")
+    game = start("2", warning)
+    expect screen_of(game).contains("Time 0:00") and screen_of(game).contains(not_saved)
+    quit(game)
+    expect scenarios.read_file("/elsewhere/moved") == linked
+  })
+}
+
+test "the logbook's whole folder may be a link" with scenarios {
+  on_new_machine(() => {
+    save_behind_link(logbook_folder)
+    resumed = screen_of(start("2", "Time 0:05"))
+    expect not resumed.contains(warning) and not resumed.contains(not_saved)
   })
 }
 

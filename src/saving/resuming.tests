@@ -1,6 +1,6 @@
 // A game that's left in any way is there when its tower next opens.
 import server/scenarios
-import /src/screen { carries_on, carrying_level, scene_rows }
+import /src/screen { carries_on, carrying_level, page_rows, scene_rows }
 import /src/script { route_of }
 import /test/samples { to_last_safe_rung }
 import /test/typing { typed }
@@ -123,5 +123,18 @@ test "a hint after F is saved, and the finish counts all of F's time" with scena
 
     finished = press(start("2", carries_on), "U×11 {route_of(2)}", "Home in 8:55")
     expect finished.contains("★ ★ ☆") and finished.contains("with hints")
+  })
+}
+
+test "a best counts a slip's minute, and is still there after quitting" with scenarios {
+  set_time_limit(120s)
+  on_new_machine(() => {
+    game = start("4", "Time 0:00")
+    press(game, "{to_last_safe_rung} ↑", "Time 1:47")
+    press(game, "U×48 {route_of(4)}", "Home in 9:14, with 1 slip!")
+    best: List<Text> = ["Tower 4   best 9:14 ★★★"]
+    expect page_rows(press(game, "L", "Logbook")) == best
+    quit(game, "L Q")
+    expect page_rows(press(start("4", "Time 0:00"), "L", "Logbook")) == best
   })
 }
