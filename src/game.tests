@@ -4,6 +4,7 @@ import ./geometry { block_size }
 import ./handling { hands_at }
 import ./ladder { Blocked, Ladder }
 import ./tower { Floor, Spot, Tower }
+import ./wandering { any_move, wander }
 
 fn new_game(seed: Int) -> Game { Game.new(Frozen.of(ruin.generate(u64(seed)))) }
 
@@ -63,7 +64,7 @@ test "a resumed game is the one that was saved, whatever she has done and undone
     if rng.chance(0.3) {
       _ = game.undo()
     } else {
-      _ = game.play(rng.choice(Move.all) else panic("there are moves")) catch _ { none }
+      _ = game.play(any_move(edit rng)) catch _ { none }
     }
   }
 }
@@ -159,14 +160,12 @@ test "wherever she wanders, the scene is sound and the number matches the ladder
   (tower, route) = (copy game.ruin.tower, copy game.ruin.route)
   for planned in route {
     var wandering = copy game.scene
-    for _ in 0..25 {
-      move = rng.choice(Move.all) else panic("there are moves")
-      for _ in 0..rng.between(1, 6) {
-        slip = wandering.act(tower, move) catch _ { break }
-        if slip is not none { slips += 1 }
-        expect_sound(tower, wandering)
-      }
-    }
+    wander(edit rng, 25, move => {
+      slip = wandering.act(tower, move) catch _ { return false }
+      if slip is not none { slips += 1 }
+      expect_sound(tower, wandering)
+      true
+    })
 
     _ = game.play(planned)
     expect_sound(tower, game.scene)
@@ -205,15 +204,13 @@ test "in a jumble of masonry, no move panics and the scene matches the model" {
   for _ in 0..50 {
     tower = jumble(edit rng)
     var scene = Scene.new(tower)
-    for _ in 0..600 {
-      move = rng.choice(Move.all) else panic("there are moves")
-      for _ in 0..rng.between(1, 6) {
-        slip = scene.act(tower, move) catch _ { break }
-        if slip is not none { slips += 1 }
-        if scene.stance is :climbing(_, _) { climbs += 1 }
-        expect_sound(tower, scene)
-      }
-    }
+    wander(edit rng, 600, move => {
+      slip = scene.act(tower, move) catch _ { return false }
+      if slip is not none { slips += 1 }
+      if scene.stance is :climbing(_, _) { climbs += 1 }
+      expect_sound(tower, scene)
+      true
+    })
   }
 
   expect climbs > 0 and slips > 0
@@ -256,22 +253,21 @@ test "wherever she carries it, F does what Z or X would, in the same time, or no
   var refusals = 0
   for planned in copy game.ruin.route {
     var wandering = copy game
-    for _ in 0..12 {
-      move = rng.choice(Move.all) else panic("there are moves")
-      for _ in 0..rng.between(1, 9) {
-        _ = wandering.play(move) catch _ { break }
-        if wandering.scene.stance is not :carrying(_) or wandering.scene.ladder.tilt() == 0 {
-          break
-        }
-
-        _ = headings.add(wandering.scene.ladder.heading)
-        if expect_levels_as_by_hand(wandering) is some(cost) {
-          _ = costs.add(cost)
-        } else {
-          refusals += 1
-        }
+    wander(edit rng, 12, longest_hold: 9, move => {
+      _ = wandering.play(move) catch _ { return false }
+      if wandering.scene.stance is not :carrying(_) or wandering.scene.ladder.tilt() == 0 {
+        return false
       }
-    }
+
+      _ = headings.add(wandering.scene.ladder.heading)
+      if expect_levels_as_by_hand(wandering) is some(cost) {
+        _ = costs.add(cost)
+      } else {
+        refusals += 1
+      }
+
+      true
+    })
 
     _ = game.play(planned)
   }

@@ -1,6 +1,7 @@
 import random { Rng }
 import ./ruin
 import ./sketch { tower_of }
+import ./wandering { wander }
 
 // The cliff takes all of her sandbags, and she can leave them on either side of the pit.
 const icy_yard = """
@@ -63,13 +64,11 @@ test "in real towers, even after slips, the search by zones finds a route whenev
   for done, planned in generated.route {
     if done % 120 == 119 {
       var wandering = copy scene
-      for _ in 0..100 {
-        move = rng.choice(Move.all) else panic("there are moves")
-        for _ in 0..rng.between(1, 6) {
-          if wandering.is_finished(generated.tower) { break }
-          _ = wandering.act(generated.tower, move) catch _ { break }
-        }
-      }
+      wander(edit rng, 100, move => {
+        if wandering.is_finished(generated.tower) { return false }
+        _ = wandering.act(generated.tower, move) catch _ { return false }
+        true
+      })
 
       by_zones = find_by_zones(generated.tower, wandering)
       if by_zones is some(moves) { expect_finishes(generated.tower, wandering, moves) }

@@ -1,6 +1,7 @@
 import random
 import ./ruin
 import ./scene { Move }
+import ./wandering { any_move, wander }
 
 // Each way that the advice offers a key, and the move that the key makes.
 const offers: [(Str, Move)] = [
@@ -25,19 +26,18 @@ test "wherever she wanders, there's advice, and each key that it offers works" {
     var game = Game.new(Frozen.of(ruin.generate(u64(seed)))), rng = random.new(seed)
     for planned in copy game.ruin.route {
       var wandering = copy game
-      for _ in 0..12 {
-        move = rng.choice(Move.all) else panic("there are moves")
-        for _ in 0..rng.between(1, 6) {
-          _ = wandering.play(move) catch _ { break }
-          words = advice(wandering)
-          expect 0 < words.char_count() <= 80
-          for (offer, offered) in offers {
-            if not words.contains(offer) { continue }
-            _ = seen.add(offer)
-            if not is_accepted(wandering, offered) { _ = refused.add(offer) }
-          }
+      wander(edit rng, 12, move => {
+        _ = wandering.play(move) catch _ { return false }
+        words = advice(wandering)
+        expect 0 < words.char_count() <= 80
+        for (offer, offered) in offers {
+          if not words.contains(offer) { continue }
+          _ = seen.add(offer)
+          if not is_accepted(wandering, offered) { _ = refused.add(offer) }
         }
-      }
+
+        true
+      })
 
       _ = game.play(planned)
     }
@@ -90,7 +90,7 @@ test "wherever she leans it and slips, what's said of the ladder is true of wher
     for planned in copy state.game.ruin.route {
       var wandering = copy state
       for _ in 0..60 {
-        wandering.play(rng.choice(Move.all) else panic("there are moves"))
+        wandering.play(any_move(edit rng))
         if wandering.game.slips > 0 { break }
         var leaned = copy wandering
         leaned.play(:set_down_or_pick_up)

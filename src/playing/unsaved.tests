@@ -4,8 +4,8 @@ import /src/app { App }
 import /src/handling
 import /src/keyboard { every_key }
 import /src/logbook { Change, Logbook }
-import /src/scene { Move }
 import /src/screen { message_row, not_saved, quit_question, warning }
+import /src/wandering { wander }
 import ./player { Player }
 
 test "an unsaved run says so whenever a tower opens, and for L" {
@@ -66,10 +66,10 @@ test "`Not saved` hides neither her, the ladder nor any words, however high she 
   var rng = random.new(0), columns = Set<Size>()
   for planned in copy state.game.ruin.route {
     var wandering = copy state
-    for _ in 0..60 {
-      move = rng.choice(Move.all) else panic("there are moves")
-      for _ in 0..rng.between(1, 6) { wandering.play(move) }
-    }
+    wander(edit rng, 60, move => {
+      wandering.play(move)
+      true
+    })
 
     scene = wandering.game.scene
     if handling.spot_of(scene.ladder.top()).row > scene.spot().row + 8 or rng.chance(0.05) {
