@@ -166,12 +166,12 @@ pub fn App.hint(edit self) {
 
   // A search takes longer than a key takes to repeat, so one whose answer is showing isn't rerun.
   claim if old @outcome is :hinted(_) | :no_route_found {
-    hint.find never called and @outcome == old @outcome
+    hint.way_home never called and @outcome == old @outcome
   }
 
   @clear_warning(none)
   if @game.is_finished() or @outcome is :hinted(_) | :no_route_found { return }
-  moves = hint.find(@game.ruin.tower, @game.scene)
+  moves = hint.way_home(@game.ruin.tower, @game.scene)
   @outcome = if moves is some(found) { :hinted(found) } else { :no_route_found }
   if moves is none { return }
   @game.mark_hinted()

@@ -1,20 +1,20 @@
 // Finds the route for a hint.
 //
-// The generator's search gives a quick route, but it can miss one when sandbags are lying about.
-// The search here misses none that has no slip. A sandbag is never less use in her hands than on a
-// floor, so it has her gather all those in each zone, and only has to choose the ways between
-// zones.
+// The quick search goes first, but it can miss a route when sandbags are lying about. The search by
+// zones, which is here, misses none that has no slip, and no tower depends on it. A sandbag is
+// never less use in her hands than on a floor, so it has her gather all those in each zone, and
+// only has to choose the ways between zones.
 import ./footing { bag_count }
-import ./route
+import ./route { RouteMove }
 import ./scene { Move, Scene, is_beside }
-import ./survey { HintMove, Link, Survey, Trail }
+import ./survey { Link, Survey, Trail }
 import ./tower { Spot, Tower }
 
 // Returns moves that finish the game from `start` without a slip, if there are any.
-pub fn find(tower: Tower, start: Scene) -> List<Move>? {
+pub fn way_home(tower: Tower, start: Scene) -> List<Move>? {
   claim if result is some(moves) { not moves.has(:level_ladder) }
 
-  route.find(tower, start) else find_by_zones(tower, start)
+  route.quick_search(tower, start) else search_by_zones(tower, start)
 }
 
 // She's in this zone, and has gathered its sandbags and visited any weathervane that's there.
@@ -68,39 +68,39 @@ fn choose_exits(tower: Tower, survey: Survey, start: Scene) -> List<Link>? {
   none
 }
 
-// Plays out a route by her real moves. `place` is where she has got to in the survey.
-type Trip { tower: read Tower, survey: read Survey, trail: Trail, place: Size = 0 }
+// Finds her way about a survey, and adds the moves to the trail. `place` is where she has got to.
+type Navigator { tower: read Tower, survey: read Survey, trail: Trail, place: Size = 0 }
 
-fn Trip.make(edit self, move: HintMove) {
+fn Navigator.make(edit self, move: RouteMove) {
   if not @trail.go(@tower, move) { panic("the survey has a move that can't be made") }
 }
 
-fn Trip.follow(edit self, link: Link) {
+fn Navigator.follow(edit self, link: Link) {
   @make(link.move)
   @place = link.to
 }
 
 // Returns false, and stays put, if no place in her zone passes `is_goal`.
-fn Trip.go_to(edit self, is_goal: fn(Scene) -> Bool) -> ignorable Bool {
+fn Navigator.go_to(edit self, is_goal: fn(Scene) -> Bool) -> ignorable Bool {
   way = @survey.way(@place, is_goal) else return false
   for link in way { @follow(link) }
   true
 }
 
 // Returns false if none of these is in reach from her zone.
-fn Trip.go_beside(edit self, spots: [Spot]) -> ignorable Bool {
+fn Navigator.go_beside(edit self, spots: [Spot]) -> ignorable Bool {
   @go_to(place => spots.any(spot => is_beside(place.spot(), spot)))
 }
 
-fn Trip.visit_vane(edit self) {
+fn Navigator.visit_vane(edit self) {
   if not @trail.scene.has_reached_vane { @go_beside([@tower.vane]) }
 }
 
-fn Trip.gather_bags(edit self) {
+fn Navigator.gather_bags(edit self) {
   while @go_beside(@trail.scene.bags.filter_map(bag => bag)) { @make(:gather_bag) }
 }
 
-fn find_by_zones(tower: Tower, start: Scene) -> List<Move>? {
+fn search_by_zones(tower: Tower, start: Scene) -> List<Move>? {
   claim if result is some(moves) { not moves.has(:level_ladder) }
 
   // The rungs below her always hold.
@@ -109,19 +109,19 @@ fn find_by_zones(tower: Tower, start: Scene) -> List<Move>? {
 
   survey = Survey.new(tower, trail.scene)
   exits = try choose_exits(tower, survey, trail.scene)
-  var trip = Trip { tower, survey, trail }
+  var navigator = Navigator { tower, survey, trail }
   for exit in exits {
-    trip.visit_vane()
-    trip.gather_bags()
-    trip.go_to(place => place == survey.places[exit.from])
-    trip.follow(exit)
+    navigator.visit_vane()
+    navigator.gather_bags()
+    navigator.go_to(place => place == survey.places[exit.from])
+    navigator.follow(exit)
   }
 
-  trip.visit_vane()
-  trip.go_to(place => place.stance == :carrying(tower.home))
-  if not trip.trail.scene.is_finished(tower) {
+  navigator.visit_vane()
+  navigator.go_to(place => place.stance == :carrying(tower.home))
+  if not navigator.trail.scene.is_finished(tower) {
     panic("the search found a route that doesn't finish")
   }
 
-  trip.trail.moves
+  navigator.trail.moves
 }

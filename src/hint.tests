@@ -51,12 +51,12 @@ test "wherever she has left sandbags that she can fetch, a hint leads home" {
   var scene = Scene.new(tower), rng = random.new(each(0..60))
   for _ in 0..3 {
     leave_bag(tower, edit scene, edit rng)
-    moves = find(tower, scene) else panic("it found no route with sandbags at {scene.bags}")
+    moves = way_home(tower, scene) else panic("it found no route with sandbags at {scene.bags}")
     expect_finishes(tower, scene, moves)
   }
 }
 
-test "in real towers, even after slips, the search by zones finds a route whenever the other does" {
+test "in real towers, even after slips, the search by zones misses no quick route" {
   set_time_limit(120s)
   seed = each(0..4)
   generated = ruin.generate(u64(seed))
@@ -70,10 +70,10 @@ test "in real towers, even after slips, the search by zones finds a route whenev
         true
       })
 
-      by_zones = find_by_zones(generated.tower, wandering)
+      by_zones = search_by_zones(generated.tower, wandering)
       if by_zones is some(moves) { expect_finishes(generated.tower, wandering, moves) }
-      if route.find(generated.tower, wandering) is some(quick) {
-        expect by_zones is not none and find(generated.tower, wandering) == quick
+      if route.quick_search(generated.tower, wandering) is some(quick) {
+        expect by_zones is not none and way_home(generated.tower, wandering) == quick
       }
     }
 
@@ -84,10 +84,10 @@ test "in real towers, even after slips, the search by zones finds a route whenev
 test "the search by zones can start from any rung, going up or coming down" {
   tower = tower_of(icy_yard)
   var scene = Scene.new(tower)
-  for move in route.find(tower, scene) else panic("it found no route") {
+  for move in route.quick_search(tower, scene) else panic("it found no route") {
     _ = scene.act(tower, move)
     if scene.stance is not :climbing(_, _) { continue }
-    expect_finishes(tower, scene, find_by_zones(tower, scene) else panic("it found no route"))
+    expect_finishes(tower, scene, search_by_zones(tower, scene) else panic("it found no route"))
   }
 }
 
@@ -102,5 +102,5 @@ test "there's no hint if she'd need more sandbags than she has" {
       + "......H.....################\n"
       + "iiiiiiiiiiii################"
   )
-  expect (find(tower, Scene.new(tower)) is none) == (terrace == "i")
+  expect (way_home(tower, Scene.new(tower)) is none) == (terrace == "i")
 }

@@ -1,9 +1,18 @@
-// Finds a way to finish, by trying her real moves breadth first. The generator keeps only the
-// towers that this can finish, so what it finds and what it misses must both stay as they are.
+// The quick search for a way to finish, which tries her real moves breadth first.
+//
+// The towers depend on it. The generator keeps only those that it can finish, and its route sets
+// their par, so what it finds and what it misses must both stay as they are.
 import ./footing { Bags }
 import ./geometry { Heading, Point }
 import ./scene { Move, Scene, Stance }
 import ./tower { Tower }
+
+// No route has F, whichever search found it. So each of its moves takes a second, and no hint names
+// that key.
+pub type RouteMove = Move where it is not :level_ladder
+
+// These are in the order that they're declared in, which decides between routes of the same length.
+pub const route_moves: List<RouteMove> = Move.all.filter_map(move => RouteMove.of(move))
 
 // Scenes that differ only in where the other sandbags lie are searched as one, and again only if
 // she gets there with more in hand. That keeps the search small, but it may miss a route.
@@ -32,18 +41,10 @@ fn position_of(scene: Scene, most_carried: Bags) -> Position {
 
 // `most_carried` is the most sandbags that she has had in hand on her way here. `way_in` is the
 // earlier visit, and the move from there.
-data Visit { scene: Scene, most_carried: Bags, way_in: (Size, Move)? }
-
-spec fn never_levels(visits: [Visit]) -> Bool {
-  every visit in visits { visit.way_in is not some((_, :level_ladder)) }
-}
+data Visit { scene: Scene, most_carried: Bags, way_in: (Size, RouteMove)? }
 
 fn is_worth_trying(scene: Scene, move: Move) -> Bool {
-  match move {
-    :drop_bag => scene.lean() is some(lean) and scene.highest_rung(lean) < lean.top
-    :level_ladder => false  // A route's size is its time, and hints never name F.
-    else => true
-  }
+  move is not :drop_bag or (scene.lean() is some(lean) and scene.highest_rung(lean) < lean.top)
 }
 
 // Returns the scene after a move, unless it's refused or she slips.
@@ -53,13 +54,9 @@ pub fn after(tower: Tower, scene: Scene, move: Move) -> Scene? {
   if slip is none { next } else { none }
 }
 
-fn moves_to(visits: [Visit], last: Size) -> List<Move> {
-  claim if never_levels(visits) { not result.has(:level_ladder) }
-
-  var moves = List<Move>(), at = last
+fn moves_to(visits: [Visit], last: Size) -> List<RouteMove> {
+  var moves = List<RouteMove>(), at = last
   while visits[at].way_in is some((earlier, move)) {
-    invariant if never_levels(visits) { not moves.has(:level_ladder) }
-
     moves.push(move)
     at = earlier
   }
@@ -68,7 +65,7 @@ fn moves_to(visits: [Visit], last: Size) -> List<Move> {
 }
 
 // Returns moves that finish the game from `start` without a slip, if it finds any.
-pub fn find(tower: Tower, start: Scene) -> List<Move>? {
+pub fn quick_search(tower: Tower, start: Scene) -> List<Move>? {
   claim if result is some(moves) { not moves.has(:level_ladder) }
 
   carried = start.bags_in_hand()
@@ -76,11 +73,9 @@ pub fn find(tower: Tower, start: Scene) -> List<Move>? {
   var most_bags = Map.of_pairs([(position_of(start, carried), carried)])
   var at: Size = 0
   while at < visits.size {
-    invariant never_levels(visits)
-
     scene = visits[at].scene
     if scene.is_finished(tower) { return moves_to(visits, at) }
-    for move in Move.all {
+    for move in route_moves {
       if not is_worth_trying(scene, move) { continue }
       next = after(tower, scene, move) else continue
       most_carried = max(visits[at].most_carried, next.bags_in_hand())

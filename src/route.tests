@@ -17,7 +17,7 @@ const yard = """
 
 fn route_through(picture: Str) -> List<Move>? {
   tower = tower_of(picture)
-  find(tower, Scene.new(tower))
+  quick_search(tower, Scene.new(tower))
 }
 
 test "it bridges the gap both ways, and uses a sandbag on the moss" {
@@ -46,8 +46,8 @@ const up_and_down = "→×13 D×5 Space →×5 Space →×5 Z D Z D Z D Z Space 
 test "it fetches a sandbag from upstairs, when she has put down all the others" {
   set_time_limit(120s)
   tower = ruin.generate(124).tower
-  expect find(tower, play(tower, "{up_and_down} B Space G")) is not none
-  expect find(tower, play(tower, "{up_and_down} B Space")) is not none
+  expect quick_search(tower, play(tower, "{up_and_down} B Space G")) is not none
+  expect quick_search(tower, play(tower, "{up_and_down} B Space")) is not none
 }
 
 // Wanders until she has put down her last sandbag. She never slips or drops one from a ledge, so
@@ -69,7 +69,7 @@ test "however she scatters sandbags that she could gather again, it finds a way 
   var scene = play(tower, up_and_down), rng = random.new(each(0..4))
   for _ in 0..3 {
     for _ in 0..5 { scatter_bags(tower, edit scene, edit rng) }
-    moves = find(tower, scene) else panic("it found no route with sandbags at {scene.bags}")
+    moves = quick_search(tower, scene) else panic("it found no route with sandbags at {scene.bags}")
     var followed = scene
     for move in moves {
       followed = after(tower, followed, move) else panic("a move failed")

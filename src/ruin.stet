@@ -35,7 +35,7 @@ pub fn generate(seed: u64) -> Ruin {
   var rng = random.new(seed)
   loop {
     (tower, roof_row) = draw_plan(edit rng)
-    moves = route.find(tower, Scene.new(tower)) else continue
+    moves = route.quick_search(tower, Scene.new(tower)) else continue
     if not route.finishes(tower, moves) { panic("the search found a route that doesn't finish") }
     return Ruin { seed, tower, roof_row, route: moves }
   }

@@ -45,7 +45,7 @@ fn fingerprint(seed: u64) -> Text {
     if scene.lean() is some(lean) { facts.add_int(scene.highest_rung(lean)) }
   }
 
-  hint = route.find(tower, play(tower, "←×2 D×5 Z×6")) else panic("it found no route")
+  hint = route.quick_search(tower, play(tower, "←×2 D×5 Z×6")) else panic("it found no route")
   for move in hint { facts.add(move.name) }
   crc.crc32(0, facts).hex(8)
 }

@@ -4,21 +4,17 @@
 // get from any place to any other without one.
 import graph { Graph }
 import ./footing { Bags, bag_count }
-import ./route
-import ./scene { Move, Scene }
+import ./route { RouteMove, route_moves }
+import ./scene { Scene }
 import ./tower { Spot, Tower }
 
-// A hint never names F.
-pub type HintMove = Move where it is not :level_ladder
-
 // A scene, and the moves that led to it.
-pub type Trail { pub readonly scene: Scene, pub readonly moves: List<Move> = [] }
-  claim not @moves.has(:level_ladder)
+pub type Trail { pub readonly scene: Scene, pub readonly moves: List<RouteMove> = [] }
 
 pub fn Trail.new(scene: Scene) -> Trail { Trail { scene } }
 
 // Returns false if the move is refused, or she'd slip.
-fn Trail.step(edit self, tower: Tower, move: HintMove) -> Bool {
+fn Trail.step(edit self, tower: Tower, move: RouteMove) -> Bool {
   @scene = route.after(tower, @scene, move) else return false
   @moves.push(move)
   true
@@ -26,7 +22,7 @@ fn Trail.step(edit self, tower: Tower, move: HintMove) -> Bool {
 
 // Makes the move, and repeats it until she's off the ladder. Before a climb, she puts down just the
 // sandbags that it needs. Returns false if any of that can't be done.
-pub fn Trail.go(edit self, tower: Tower, move: HintMove) -> Bool {
+pub fn Trail.go(edit self, tower: Tower, move: RouteMove) -> Bool {
   if move is :climb_up | :climb_down {
     while @scene.stance is :empty_handed(_, some(lean)) and @scene.highest_rung(lean) < lean.top {
       if not @step(tower, :drop_bag) { return false }
@@ -41,7 +37,7 @@ pub fn Trail.go(edit self, tower: Tower, move: HintMove) -> Bool {
 }
 
 // One move between two places, or a whole climb, which needs `bags` on the ladder's foot.
-pub data Link { from: Size, to: Size, move: HintMove, bags: Bags }
+pub data Link { from: Size, to: Size, move: RouteMove, bags: Bags }
 
 // `spots` has each block that she can stand in, and `exits` the links that lead to other zones.
 pub data Zone { spots: Set<Spot> = Set(), has_home: Bool = false, exits: List<Link> = [] }
@@ -65,8 +61,8 @@ fn explore(tower: Tower, start: Scene) -> (List<Scene>, List<List<Link>>) {
   while links.size < places.size {
     from = links.size
     var found = List<Link>()
-    for move in Move.all {
-      if move is :drop_bag | :gather_bag | :level_ladder { continue }
+    for move in route_moves {
+      if move is :drop_bag | :gather_bag { continue }
       var trail = Trail.new(places.key_at(from))
       if not trail.go(tower, move) { continue }
       place = trail.scene.bare()
