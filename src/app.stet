@@ -1,7 +1,7 @@
 // The game, and what the screen remembers about the last key.
 import ./game { Game, Step }
 import ./hint
-import ./keeper { Keeper }
+import ./keeper { Cause, Keeper }
 import ./ladder { Blocked }
 import ./logbook { Change, Logbook, is_as_good }
 import ./picture { Effect }
@@ -50,22 +50,24 @@ pub type App {
   // The news of a slip lasts only while the scene is as the slip left it.
   claim if @outcome is :slipped(_, _) { @game.is_thrown_off() }
 
-  claim if @selected_row is not none { @keeper.logbook is not none }
+  claim if @selected_row is not none { @keeper.is_saving() }
 
   // A route is never shown in a game that counts as unhinted.
   claim if @outcome is :hinted(_) { @game.is_hinted }
 
   // The logbook has this tower's game just as it stands, if it's under way, and otherwise has none.
-  claim if @keeper.logbook is some(logbook) { is_logged(logbook, @game) }
+  claim if @keeper.status is :saved(logbook) { is_logged(logbook, @game) }
 
   // A finish is never left out of the tower's best.
-  claim if @keeper.logbook is some(logbook) and @game.is_finished() {
+  claim if @keeper.status is :saved(logbook) and @game.is_finished() {
     logbook.best(@game.ruin.seed) is some(best) and is_as_good(best, @game.seconds, @game.is_hinted)
   }
 
   // Only an answer can lose a game that's under way. With no logbook, that's any way of leaving it.
   claim every method except [answer, leave] {
-    if (old @game).seconds > 0 and not (old @game).is_finished() and old @keeper.logbook is none {
+    if (old @game).seconds > 0
+        and not (old @game).is_finished()
+        and old @keeper.status is :unsaved(_) {
       @has_quit == old @has_quit
         and identical(@game.ruin, (old @game).ruin)
         and @game.seconds >= (old @game).seconds
@@ -73,7 +75,7 @@ pub type App {
   }
 
   claim every method except [answer, leave] {
-    if (old @game).is_under_way() and @keeper.logbook is some(logbook) {
+    if (old @game).is_under_way() and @keeper.status is :saved(logbook) {
       (logbook.game((old @game).ruin.seed) is some(saved) and saved.seconds >= (old @game).seconds)
         or (identical(@game.ruin, (old @game).ruin) and @game.is_finished())
     }
@@ -82,8 +84,8 @@ pub type App {
   // An unsaved run stays so. Nothing changes another tower's game, and only finishing changes a
   // best.
   claim every method {
-    if @keeper.logbook is some(now) {
-      old @keeper.logbook is some(was) and every tower: u64 {
+    if @keeper.status is :saved(now) {
+      old @keeper.status is :saved(was) and every tower: u64 {
         if tower == (old @game).ruin.seed {
           now.best(tower) == was.best(tower)
             or (@game.is_finished() and not (old @game).is_finished())
@@ -115,17 +117,16 @@ fn open(take ruin: Frozen<Ruin>, take keeper: Keeper) -> App {
 // These have to be written before the screen is next drawn.
 pub fn App.take_unwritten(edit self) -> List<Change> { @keeper.take_unwritten() }
 
-pub fn App.stop_saving(edit self) {
-  @keeper.give_up()
-  (@is_warning, @held_step, @selected_row) = (true, @game.steps.last(), none)
+pub fn App.stop_saving(edit self, cause: Cause) {
+  @keeper.give_up(cause)
+  (@is_warning, @selected_row) = (true, none)
+  if cause is :write_failed { @held_step = @game.steps.last() }
 }
 
 // Call this before anything that counts on her game being saved. `is_intact` says whether the
 // logbook's file still has all that this run has put in it.
 fn App.check_file(edit self, is_intact: Bool) {
-  if is_intact or not @keeper.is_saving() { return }
-  @keeper.give_up()
-  (@is_warning, @selected_row) = (true, none)
+  if @keeper.is_saving() and not is_intact { @stop_saving(:file_lost) }
 }
 
 // Clears the warning as she tries this step, or none for a hint.
@@ -197,7 +198,7 @@ fn App.would_lose_game(self, exit: Exit) -> Bool {
 // Leaves the game at once if there's nothing to lose, and otherwise asks first.
 pub fn App.ask_to_leave(edit self, exit: Exit, is_intact: Bool) {
   claim if (old @game).is_under_way()
-      and ((exit is :start_over and is_intact) or old @keeper.logbook is none) {
+      and ((exit is :start_over and is_intact) or old @keeper.status is :unsaved(_)) {
     identical(self, App { ..old self, question: exit })
   }
 
@@ -253,7 +254,7 @@ pub fn App.open_page(edit self, is_intact: Bool) {
 
 pub fn App.close_page(edit self) { @selected_row = none }
 
-fn App.towers(self) -> List<u64> { @keeper.logbook?.towers() else [] }
+fn App.towers(self) -> List<u64> { @keeper.logbook()?.towers() else [] }
 
 // Moves the selection down by this many rows, if there's a row there.
 pub fn App.select(edit self, rows: Int) {

@@ -26,8 +26,9 @@ const random_towers = 100_000
 // How long the program has to finish after a signal such as SIGTERM.
 const time_to_stop = 5s
 
-// `file` is none if the logbook couldn't be opened.
-type State { app: App, file: LogbookFile?, has_write_failed: Bool = false }
+// The app's keeper says whether the run is saved. A file that was opened is kept even if it isn't,
+// to be synced at the quit.
+type State { app: App, file: LogbookFile? }
 
 // Returns none if it's damaged, can't be read or written, or is held by another copy.
 fn open_logbook() -> (io.Lock, LogbookFile, Logbook)? {
@@ -45,10 +46,7 @@ fn open_logbook() -> (io.Lock, LogbookFile, Logbook)? {
 fn State.save(edit self) {
   edit file = @file else return
   for change in @app.take_unwritten() {
-    file.add(change) catch _ {
-      @has_write_failed = true
-      return @app.stop_saving()
-    }
+    file.add(change) catch _ { return @app.stop_saving(:write_failed) }
   }
 }
 
@@ -64,9 +62,8 @@ fn State.close_logbook(edit self) {
 
   edit file = @file else return
 
-  // A run that's unsaved for any other reason found the logbook damaged or gone, so it's left be.
   // Every change is in the file already, so nothing is lost if this fails.
-  if @app.keeper.is_saving() or @has_write_failed {
+  if @app.keeper.may_rewrite_file() {
     file.compact() catch _ {}
   }
 

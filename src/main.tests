@@ -74,7 +74,7 @@ test "no key leaves a game that's under way, once the logbook's file no longer h
   var session = ui.Session.new((80, 24))
   session.send_keys(typed("D Shift-N D×2 " + each("", "L", "L ↓", "?", "Shift-R")))
   start.render(edit session)
-  expect start.app.keeper.logbook?.towers() == [99, 98]
+  expect start.app.keeper.logbook()?.towers() == [99, 98]
 
   size = Fs.files["state/logbook"].size
   if each(false, true) {

@@ -8,7 +8,7 @@ import ./status { clock }
 const key_line = "↑↓ select  Enter open  Esc close"
 
 pub fn show(edit state: App, selected: Size, is_intact: fn() -> Bool) {
-  logbook = state.keeper.logbook else panic("the page only opens on a logbook")
+  logbook = state.keeper.logbook() else panic("the page only opens on a logbook")
   towers = logbook.towers()
   ui.label("Logbook", style: Style { color: :yellow, bold: true })
   if towers.is_empty() {

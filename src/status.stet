@@ -175,7 +175,7 @@ pub fn report(state: App) -> List<Text> {
   ]
 
   if game.is_hinted { lines.push("with hints") }
-  if state.keeper.logbook?.best(game.ruin.seed) is some(best) {
+  if state.keeper.logbook()?.best(game.ruin.seed) is some(best) {
     lines.push(
       if state.outcome is :new_best { "A new best!" } else { "Best {clock(best.seconds)}" }
     )

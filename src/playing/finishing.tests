@@ -60,7 +60,7 @@ test "in an unsaved run the notice names no best, even if only the last write fa
   var player = if each(false, true) { Player.new(4) } else { Player.unsaved(4) }
   _ = player.finish()
   if player.state.keeper.is_saving() {
-    player.state.stop_saving()
+    player.state.stop_saving(:write_failed)
     expect message_row(player.screen()) == warning
   }
 

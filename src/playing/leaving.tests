@@ -128,7 +128,7 @@ test "no key loses a saved game, but for Y just after Shift-R has asked" {
     _ = player.press(keys)
     expect player.press_key(key).contains(how_to_answer) == (keys == "" and key == :char('R'))
 
-    saved = player.state.keeper.logbook?.game(2)
+    saved = player.state.keeper.logbook()?.game(2)
     is_kept = saved is some(game) and game.steps.first_items(5) == start.state.game.steps
     expect is_kept != (keys == "Shift-R" and key is :char('y') | :char('Y'))
   }

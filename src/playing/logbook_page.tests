@@ -53,11 +53,11 @@ test "on the page no other key acts, and closing it leaves the game and its mess
 test "a hint, a move that's refused or nothing to undo doesn't count as playing" {
   var player = Player.new(1, logbook: towers_under_way(3))
   _ = player.press("U Shift-N H ↑ L")
-  expect player.state.keeper.logbook?.towers() == [1, 3, 2]
-  expect player.state.keeper.logbook?.game(2)?.is_hinted == true
+  expect player.state.keeper.logbook()?.towers() == [1, 3, 2]
+  expect player.state.keeper.logbook()?.game(2)?.is_hinted == true
   expect page_rows(player.press("↓×2 Enter U L"))[0].starts_with("Tower 2 ")
   _ = player.press("↓ Enter U L")
-  expect player.state.keeper.logbook?.towers() == [2, 1, 3]
+  expect player.state.keeper.logbook()?.towers() == [2, 1, 3]
 }
 
 test "a hint at 0:00 is saved with her first move, and not before" {

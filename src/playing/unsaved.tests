@@ -29,11 +29,13 @@ test "whatever the keys and the size, `Not saved` shows just if the run is unsav
   set_time_limit(120s)
   var player = Player.new(2), rng = random.new(each(0..4))
   for turn in 0..300 {
-    if turn == 100 { player.state.stop_saving() }
+    if turn == 100 { player.state.stop_saving(:write_failed) }
     player.session.resize((rng.between(9, 100), rng.between(1, 30)))
     screen = player.press_key(rng.choice(every_key()) else panic("there are keys"))
     if not player.state.is_showing_help { expect screen.contains(not_saved) == (turn >= 100) }
-    if player.session.has_quit() { player = Player.new(2, logbook: player.state.keeper.logbook) }
+    if player.session.has_quit() {
+      player = Player.new(2, logbook: player.state.keeper.logbook())
+    }
   }
 }
 
@@ -46,7 +48,7 @@ fn is_her_or_ladder(char: Char) -> Bool {
 fn expect_nothing_hidden(state: App) -> Size {
   var player = Player.at(state)
   saved = player.screen().lines().map(row => row.pad_end(80).char_list())
-  player.state.stop_saving()
+  player.state.stop_saving(:write_failed)
   unsaved = player.screen().lines()
   row = unsaved.find_where(text => text.contains(not_saved)) else panic("it isn't marked")
   first = unsaved[row].cut_text(not_saved).0.char_count()
