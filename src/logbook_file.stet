@@ -15,7 +15,11 @@ import ./logbook { Change, Logbook }
 // A larger file is neither read nor written, since one of any size could use up the memory.
 const max_file_bytes = 64 << 20
 
+// The file's first line isn't a sound logbook.
 pub data Damaged {}
+
+// The file is a sound logbook, but not the one that this run left there.
+pub data Replaced {}
 
 // While this is the same, the file needn't be read to know what's in it. Its times move in ticks of
 // the disk's clock, so it can miss a change of the same size that's made just after ours.
@@ -33,8 +37,9 @@ fn stamp_of(file: io.File) -> Stamp {
 }
 
 // Whoever uses this has to hold the folder's lock. The changes lie between `start` and `end`, and
-// anything from there to `size` is spoiled. `sum` is the checksum of all that's before `end`.
-pub type LogbookFile { path: Path, start: Size, end: Size, size: Size, sum: u32, stamp: Stamp }
+// anything from there to `size` is spoiled. `sum` is the checksum of all that's before `end`. With
+// no `stamp`, the next use reads the file again.
+pub type LogbookFile { path: Path, start: Size, end: Size, size: Size, sum: u32, stamp: Stamp? }
 
 // Makes the folder if it's missing, and fails at once if another copy of the program has it.
 pub fn lock(folder: Path) -> io.Lock {
@@ -71,7 +76,7 @@ fn load(path: Path) -> (LogbookFile, Logbook) {
 // Reads the file again, and fails unless it has just what this run left in it.
 fn LogbookFile.reload(edit self) -> Logbook {
   (found, logbook) = load(@path)
-  if (found.end, found.size, found.sum) != (@end, @size, @sum) { fail Damaged {} }
+  if (found.end, found.size, found.sum) != (@end, @size, @sum) { fail Replaced {} }
   @stamp = found.stamp
   logbook
 }
@@ -125,6 +130,10 @@ pub fn LogbookFile.compact(edit self) {
   line = line_of(bytes.encode(@reload()))
   io.save(@path, line)
   (@start, @end, @size, @sum) = (line.size, line.size, line.size, crc.crc32(0, line))
+
+  // Saving made a new file. Whatever is at the path by now may not be that one, so it can't be
+  // stamped.
+  @stamp = none
 }
 
 fn checksum(text: [u8]) -> Text { crc.crc32(0, text).hex(8) }

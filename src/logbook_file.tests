@@ -190,9 +190,9 @@ test "nothing is written to any other logbook that takes its place" (
   if swap is :overwrite_keeping_time { file_details.set_times(name, modified, modified) }
   if ours == theirs { return file.add(walk(2, 1)) }
   if each(false, true) {
-    expect file.add(walk(2, 1)) fails Damaged {}
+    expect file.add(walk(2, 1)) fails Replaced {}
   } else {
-    expect file.compact() fails Damaged {}
+    expect file.compact() fails Replaced {}
   }
 
   expect io.read(name) == other
