@@ -104,8 +104,10 @@ spec fn is_logged(logbook: Logbook, game: Game) -> Bool {
 }
 
 // With no logbook, the run is unsaved.
-pub fn App.new(take ruin: Frozen<Ruin>, take logbook: Logbook?) -> App {
-  open(ruin, Keeper.new(logbook))
+pub fn App.new(tower: u64, take logbook: Logbook?) -> App { open_tower(tower, Keeper.new(logbook)) }
+
+fn open_tower(tower: u64, take keeper: Keeper) -> App {
+  open(Frozen.of(ruin.generate(tower)), keeper)
 }
 
 fn open(take ruin: Frozen<Ruin>, take keeper: Keeper) -> App {
@@ -195,19 +197,27 @@ fn App.would_lose_game(self, exit: Exit) -> Bool {
   @game.is_under_way() and (exit is :start_over or not @keeper.is_saving())
 }
 
-// Leaves the game at once if there's nothing to lose, and otherwise asks first.
-pub fn App.ask_to_leave(edit self, exit: Exit, is_intact: Bool) {
+// Leaves the game at once if there's nothing to lose, and otherwise asks first. Only Shift-N is
+// ever pressed more than once before it's acted on.
+pub fn App.ask_to_leave(edit self, exit: Exit, is_intact: Bool, presses: Size = 1) {
   claim if (old @game).is_under_way()
+      and presses == 1
       and ((exit is :start_over and is_intact) or old @keeper.status is :unsaved(_)) {
     identical(self, App { ..old self, question: exit })
   }
 
   claim if (old @game).is_under_way() and not is_intact {
-    @question == exit and identical(@game, old @game) and @has_quit == old @has_quit
+    (presses != 1 or @question == exit)
+      and identical(@game, old @game)
+      and @has_quit == old @has_quit
   }
 
   @check_file(is_intact)
-  if @would_lose_game(exit) { @question = exit } else { @leave(exit) }
+  if not @would_lose_game(exit) {
+    @leave(exit, presses)
+  } else if presses % 2 == 1 {
+    @question = exit  // Each second press only closes the question.
+  }
 }
 
 pub fn App.press_next(edit self) { @next_presses += 1 }
@@ -217,13 +227,7 @@ pub fn App.catch_up(edit self, is_intact: Bool) {
   claim if (old @game).is_under_way() and not is_intact { identical(@game, old @game) }
 
   presses = replace(edit @next_presses, 0)
-  if presses == 0 { return }
-  @check_file(is_intact)
-  if not @would_lose_game(:next_tower) {
-    self = open(Frozen.of(ruin.generate(@game.ruin.seed +% u64(presses))), @keeper)
-  } else if presses % 2 == 1 {
-    @question = :next_tower  // Each second press only closes the question.
-  }
+  if presses > 0 { @ask_to_leave(:next_tower, is_intact, presses) }
 }
 
 pub fn App.answer(edit self, is_yes: Bool) {
@@ -235,7 +239,7 @@ pub fn App.answer(edit self, is_yes: Bool) {
   if @question.take() is some(exit) and is_yes { @leave(exit) }
 }
 
-fn App.leave(edit self, exit: Exit) {
+fn App.leave(edit self, exit: Exit, presses: Size = 1) {
   match exit {
     :quit => @has_quit = true
     :start_over => {
@@ -243,7 +247,7 @@ fn App.leave(edit self, exit: Exit) {
       self = open(@game.ruin, @keeper)
     }
     // The next seed is as good as a random one, and lets a series of towers be played again.
-    :next_tower => self = open(Frozen.of(ruin.generate(@game.ruin.seed +% 1)), @keeper)
+    :next_tower => self = open_tower(@game.ruin.seed +% u64(presses), @keeper)
   }
 }
 
@@ -266,7 +270,7 @@ pub fn App.open_selected(edit self, is_intact: Bool) {
 
   @check_file(is_intact)
   if @selected_row is some(row) and @towers().get(row) is some(tower) {
-    self = open(Frozen.of(ruin.generate(tower)), @keeper)
+    self = open_tower(tower, @keeper)
   }
 }
 

@@ -10,7 +10,6 @@ import extra/term_ui as ui
 import ./app { App }
 import ./logbook { Logbook }
 import ./logbook_file { LogbookFile }
-import ./ruin
 import ./view
 
 // Carry one long ladder up a ruined tower to its weathervane, and bring it home again.
@@ -93,7 +92,7 @@ pub fn main() -> u8 {
   }
 
   seed = options.tower else logbook?.latest_under_way() else u64(Random.below(random_towers))
-  var state = State { app: App.new(Frozen.of(ruin.generate(seed)), logbook), file }
+  var state = State { app: App.new(seed, logbook), file }
   ending = run_on_screen(edit state) catch e {
     return io.report(1, "one-long-ladder: can't use the terminal: {e}")
   }

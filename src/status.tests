@@ -86,7 +86,7 @@ test "wherever she leans it and slips, what's said of the ladder is true of wher
   set_time_limit(120s)
   var seen = Set<Text>()
   for seed in [4, 5, 15] {
-    var state = App.new(Frozen.of(ruin.generate(u64(seed))), none), rng = random.new(seed)
+    var state = App.new(u64(seed), none), rng = random.new(seed)
     for planned in copy state.game.ruin.route {
       var wandering = copy state
       for _ in 0..60 {

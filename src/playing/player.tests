@@ -3,8 +3,7 @@ import extra/term_ui as ui
 import extra/tui { Frame, Key, Mods }
 import /src/app { App }
 import /src/keys
-import /src/logbook { Change, Logbook }
-import /src/ruin
+import /src/logbook { Logbook }
 import /src/scene { Move }
 import /src/view
 import /test/typing { typed }
@@ -16,7 +15,7 @@ pub fn Player.new(
   size: (Int, Int) = (80, 24),
   logbook: Logbook? = Logbook.new(),
 ) -> Player {
-  Player { state: App.new(Frozen.of(ruin.generate(tower)), logbook), session: ui.Session.new(size) }
+  Player { state: App.new(tower, logbook), session: ui.Session.new(size) }
 }
 
 pub fn Player.unsaved(tower: u64) -> Player { Player.new(tower, logbook: none) }
