@@ -1,7 +1,7 @@
 // The game, and what the screen remembers about the last key.
 import ./game { Game, Step }
 import ./hint
-import ./keeper { Cause, Keeper }
+import ./keeper { Cause, FileCheck, Keeper }
 import ./ladder { Blocked }
 import ./logbook { Change, Logbook, is_as_good }
 import ./picture { Effect }
@@ -63,11 +63,12 @@ pub type App {
     logbook.best(@game.ruin.seed) is some(best) and is_as_good(best, @game.seconds, @game.is_hinted)
   }
 
-  // Only an answer can lose a game that's under way. With no logbook, that's any way of leaving it.
+  // Only an answer can lose a game that's under way. That's any way of leaving it, unless the run
+  // is saved and the logbook's file has just been found intact.
   claim every method except [answer, leave] {
     if (old @game).seconds > 0
         and not (old @game).is_finished()
-        and old @keeper.status is :unsaved(_) {
+        and (old @keeper.status is :unsaved(_) or not (FileCheck.look returned :intact)) {
       @has_quit == old @has_quit
         and identical(@game.ruin, (old @game).ruin)
         and @game.seconds >= (old @game).seconds
@@ -107,6 +108,9 @@ spec fn is_logged(logbook: Logbook, game: Game) -> Bool {
 pub fn App.new(tower: u64, take logbook: Logbook?) -> App { open_tower(tower, Keeper.new(logbook)) }
 
 fn open_tower(tower: u64, take keeper: Keeper) -> App {
+  // Opening a tower changes nothing in the logbook, though it may find damage there.
+  claim identical(result.keeper, old keeper) or result.keeper.status is :unsaved(_)
+
   open(Frozen.of(ruin.generate(tower)), keeper)
 }
 
@@ -125,10 +129,10 @@ pub fn App.stop_saving(edit self, cause: Cause) {
   if cause is :write_failed { @held_step = @game.steps.last() }
 }
 
-// Call this before anything that counts on her game being saved. `is_intact` says whether the
-// logbook's file still has all that this run has put in it.
-fn App.check_file(edit self, is_intact: Bool) {
-  if @keeper.is_saving() and not is_intact { @stop_saving(:file_lost) }
+// Returns whether the run is saved, after looking at the logbook's file.
+fn App.confirm_saved(edit self) -> Bool {
+  if @keeper.is_saving() and FileCheck.look() is not :intact { @stop_saving(:file_lost) }
+  @keeper.is_saving()
 }
 
 // Clears the warning as she tries this step, or none for a hint.
@@ -193,27 +197,25 @@ pub fn App.undo(edit self) {
   if @outcome is :undone { @keeper.log_step(@game, :undo) }
 }
 
-fn App.would_lose_game(self, exit: Exit) -> Bool {
-  @game.is_under_way() and (exit is :start_over or not @keeper.is_saving())
-}
-
 // Leaves the game at once if there's nothing to lose, and otherwise asks first. Only Shift-N is
 // ever pressed more than once before it's acted on.
-pub fn App.ask_to_leave(edit self, exit: Exit, is_intact: Bool, presses: Size = 1) {
+pub fn App.ask_to_leave(edit self, exit: Exit, presses: Size = 1) {
   claim if (old @game).is_under_way()
       and presses == 1
-      and ((exit is :start_over and is_intact) or old @keeper.status is :unsaved(_)) {
+      and ((exit is :start_over and FileCheck.look returned :intact)
+        or old @keeper.status is :unsaved(_)) {
     identical(self, App { ..old self, question: exit })
   }
 
-  claim if (old @game).is_under_way() and not is_intact {
+  claim if (old @game).is_under_way() and not (FileCheck.look returned :intact) {
     (presses != 1 or @question == exit)
       and identical(@game, old @game)
       and @has_quit == old @has_quit
   }
 
-  @check_file(is_intact)
-  if not @would_lose_game(exit) {
+  is_saved = @confirm_saved()
+  would_lose_game = @game.is_under_way() and (exit is :start_over or not is_saved)
+  if not would_lose_game {
     @leave(exit, presses)
   } else if presses % 2 == 1 {
     @question = exit  // Each second press only closes the question.
@@ -223,11 +225,13 @@ pub fn App.ask_to_leave(edit self, exit: Exit, is_intact: Bool, presses: Size = 
 pub fn App.press_next(edit self) { @next_presses += 1 }
 
 // Does what the waiting presses of Shift-N would do one by one, but opens only the last tower.
-pub fn App.catch_up(edit self, is_intact: Bool) {
-  claim if (old @game).is_under_way() and not is_intact { identical(@game, old @game) }
+pub fn App.catch_up(edit self) {
+  claim if (old @game).is_under_way() and not (FileCheck.look returned :intact) {
+    identical(@game, old @game)
+  }
 
   presses = replace(edit @next_presses, 0)
-  if presses > 0 { @ask_to_leave(:next_tower, is_intact, presses) }
+  if presses > 0 { @ask_to_leave(:next_tower, presses) }
 }
 
 pub fn App.answer(edit self, is_yes: Bool) {
@@ -251,9 +255,8 @@ fn App.leave(edit self, exit: Exit, presses: Size = 1) {
   }
 }
 
-pub fn App.open_page(edit self, is_intact: Bool) {
-  @check_file(is_intact)
-  if @keeper.is_saving() { @selected_row = 0 } else { @is_warning = true }
+pub fn App.open_page(edit self) {
+  if @confirm_saved() { @selected_row = 0 } else { @is_warning = true }
 }
 
 pub fn App.close_page(edit self) { @selected_row = none }
@@ -265,10 +268,10 @@ pub fn App.select(edit self, rows: Int) {
   if @selected_row is some(row) and 0 <= row + rows < @towers().size { @selected_row = row + rows }
 }
 
-pub fn App.open_selected(edit self, is_intact: Bool) {
-  claim if not is_intact { identical(@game, old @game) }
+pub fn App.open_selected(edit self) {
+  claim if not (FileCheck.look returned :intact) { identical(@game, old @game) }
 
-  @check_file(is_intact)
+  if not @confirm_saved() { return }
   if @selected_row is some(row) and @towers().get(row) is some(tower) {
     self = open_tower(tower, @keeper)
   }

@@ -3,6 +3,11 @@ import ./game { Game, Step }
 import ./logbook { Change, Event, Finish, Logbook }
 import ./ruin { Ruin }
 
+// Looks at whether the logbook's file still has all that this run has put in it.
+pub port FileCheck {
+  look() within forever -> intact | lost
+}
+
 // Whether the run is saved, and if not, why. Once it's unsaved, it stays so.
 pub type Status = saved(Logbook) | unsaved(Cause)
 

@@ -8,6 +8,7 @@ import settings
 import terminal
 import extra/term_ui as ui
 import ./app { App }
+import ./keeper { FileCheck }
 import ./logbook { Logbook }
 import ./logbook_file { LogbookFile }
 import ./view
@@ -25,9 +26,16 @@ const random_towers = 100_000
 // How long the program has to finish after a signal such as SIGTERM.
 const time_to_stop = 5s
 
-// The app's keeper says whether the run is saved. A file that was opened is kept even if it isn't,
-// to be synced at the quit.
-type State { app: App, file: LogbookFile? }
+// A file that was opened is kept even once the run is unsaved, to be synced at the quit.
+type OnDisk { file: LogbookFile? }
+
+OnDisk is FileCheck {
+  fn look(edit self) -> FileCheck.look {
+    if edit @file is some(file) and file.is_intact() { :intact } else { :lost }
+  }
+}
+
+type State { app: App, disk: OnDisk }
 
 // Returns none if it's damaged, can't be read or written, or is held by another copy.
 fn open_logbook() -> (io.Lock, LogbookFile, Logbook)? {
@@ -43,14 +51,14 @@ fn open_logbook() -> (io.Lock, LogbookFile, Logbook)? {
 }
 
 fn State.save(edit self) {
-  edit file = @file else return
+  edit file = @disk.file else return
   for change in @app.take_unwritten() {
     file.add(change) catch _ { return @app.stop_saving(:write_failed) }
   }
 }
 
 fn State.show(edit self) {
-  view.show(edit @app, () => edit @file is some(file) and file.is_intact())
+  with FileCheck = edit @disk { view.show(edit @app) }
   @save()  // Nothing is painted until this has returned.
 }
 
@@ -59,7 +67,7 @@ fn State.close_logbook(edit self) {
   // A sync that fails may drop the changes that compacting has to read.
   claim before LogbookFile.compact(_) { LogbookFile.sync never called }
 
-  edit file = @file else return
+  edit file = @disk.file else return
 
   // Every change is in the file already, so nothing is lost if this fails.
   if @app.keeper.may_rewrite_file() {
@@ -92,7 +100,7 @@ pub fn main() -> u8 {
   }
 
   seed = options.tower else logbook?.latest_under_way() else u64(Random.below(random_towers))
-  var state = State { app: App.new(seed, logbook), file }
+  var state = State { app: App.new(seed, logbook), disk: OnDisk { file } }
   ending = run_on_screen(edit state) catch e {
     return io.report(1, "one-long-ladder: can't use the terminal: {e}")
   }

@@ -70,7 +70,7 @@ test "no key leaves a game that's under way, once the logbook's file no longer h
   set_time_limit(120s)
   _lock = logbook_file.lock("state")
   (file, logbook) = logbook_file.open("state")
-  var start = State { app: App.new(98, logbook), file }
+  var start = State { app: App.new(98, logbook), disk: OnDisk { file } }
   var session = ui.Session.new((80, 24))
   session.send_keys(typed("D Shift-N D×2 " + each("", "L", "L ↓", "?", "Shift-R")))
   start.render(edit session)

@@ -7,7 +7,7 @@ import ./status { clock }
 
 const key_line = "↑↓ select  Enter open  Esc close"
 
-pub fn show(edit state: App, selected: Size, is_intact: fn() -> Bool) {
+pub fn show(edit state: App, selected: Size) {
   logbook = state.keeper.logbook() else panic("the page only opens on a logbook")
   towers = logbook.towers()
   ui.label("Logbook", style: Style { color: :yellow, bold: true })
@@ -19,7 +19,7 @@ pub fn show(edit state: App, selected: Size, is_intact: fn() -> Bool) {
   }
 
   ui.label(key_line, style: Style { dim: true })
-  ui.intercept_keys(event => take_key(edit state, event, is_intact))
+  ui.intercept_keys(event => take_key(edit state, event))
 }
 
 fn row(logbook: Logbook, tower: u64) -> Text {
@@ -34,12 +34,12 @@ fn row(logbook: Logbook, tower: u64) -> Text {
 }
 
 // Returns true so that the key does nothing else. Ctrl-C is passed on.
-fn take_key(edit state: App, event: tui.Event, is_intact: fn() -> Bool) -> Bool {
+fn take_key(edit state: App, event: tui.Event) -> Bool {
   match event {
     :key(:char('c'), :ctrl) => return false
     :key(:up, :plain) => state.select(-1)
     :key(:down, :plain) => state.select(1)
-    :key(:enter, :plain) => state.open_selected(is_intact())
+    :key(:enter, :plain) => state.open_selected()
     :key(:escape | :char('l' | 'L' | 'q' | 'Q'), :plain) => state.close_page()
     else => {}
   }

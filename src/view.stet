@@ -31,9 +31,8 @@ const key_names: [(Str, Str)] = [
 ]
 
 // This runs again after every key or timer, so the state is only changed inside a handler.
-// `is_intact` looks at whether the logbook's file still has all that this run has saved.
-pub fn show(edit state: App, is_intact: fn() -> Bool) {
-  if state.selected_row is some(row) { return page.show(edit state, row, is_intact) }
+pub fn show(edit state: App) {
+  if state.selected_row is some(row) { return page.show(edit state, row) }
 
   ui.styled_text(status.heading(state.game), wraps: false)
   show_picture(state)
@@ -42,19 +41,19 @@ pub fn show(edit state: App, is_intact: fn() -> Bool) {
   line(key_line())
 
   if state.effect() is :falling(_, _) and ui.every("fall", pose_time) { state.tick() }
-  if state.next_presses > 0 and ui.every("catch up", catch_up_time) { state.catch_up(is_intact()) }
-  ui.intercept_keys(event => take_key(edit state, event, is_intact))
+  if state.next_presses > 0 and ui.every("catch up", catch_up_time) { state.catch_up() }
+  ui.intercept_keys(event => take_key(edit state, event))
   for move in Move.all {
     if is_pressed(keys.key_for(move)) { state.play(move) }
   }
 
   if is_pressed(:char('u')) { state.undo() }
   if is_pressed(:char('h')) { state.hint() }
-  if is_pressed(:char('l')) { state.open_page(is_intact()) }
-  if is_pressed(:char('q')) { state.ask_to_leave(:quit, is_intact()) }
+  if is_pressed(:char('l')) { state.open_page() }
+  if is_pressed(:char('q')) { state.ask_to_leave(:quit) }
 
   // These two leave the game, so they take Shift.
-  if ui.is_pressed(:char('R')) { state.ask_to_leave(:start_over, is_intact()) }
+  if ui.is_pressed(:char('R')) { state.ask_to_leave(:start_over) }
   if ui.is_pressed(:char('N')) { state.press_next() }
   if state.has_quit { ui.quit() }
 
@@ -81,12 +80,10 @@ fn show_picture(state: App) {
 }
 
 // Sees each key first, and returns true if it's to do nothing else. Ctrl-C is passed on at once.
-fn take_key(edit state: App, event: tui.Event, is_intact: fn() -> Bool) -> Bool {
+fn take_key(edit state: App, event: tui.Event) -> Bool {
   :key(key, mods) = event else return false
   if key is :char('c') and mods is :ctrl { return false }
-  if state.next_presses > 0 and (key, mods) is not (:char('N'), :plain) {
-    state.catch_up(is_intact())
-  }
+  if state.next_presses > 0 and (key, mods) is not (:char('N'), :plain) { state.catch_up() }
 
   // Any key answers a question.
   if state.question is none { return false }

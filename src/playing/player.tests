@@ -2,11 +2,18 @@
 import extra/term_ui as ui
 import extra/tui { Frame, Key, Mods }
 import /src/app { App }
+import /src/keeper { FileCheck }
 import /src/keys
 import /src/logbook { Logbook }
 import /src/scene { Move }
 import /src/view
 import /test/typing { typed }
+
+type IntactFile {}
+
+IntactFile is FileCheck {
+  fn look(self) -> FileCheck.look { :intact }
+}
 
 pub data Player { state: App, session: ui.Session }
 
@@ -25,7 +32,7 @@ pub fn Player.at(state: App) -> Player { Player { state, session: ui.Session.new
 
 pub fn Player.render(edit self) -> Frame {
   @session.render((edit provider) => with ui.View = edit provider {
-    view.show(edit @state, () => true)
+    with FileCheck = IntactFile {} { view.show(edit @state) }
   })
 }
 
