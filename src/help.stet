@@ -1,6 +1,6 @@
 // How to play.
 import extra/term_ui as ui
-import extra/tui { Key, Run, Style }
+import extra/tui { Run, Style }
 import ./scenery
 import ./tower { Floor }
 
@@ -28,8 +28,6 @@ const costs = """
   Esc closes this.
   """
 
-const closing_keys: List<Key> = [:escape, :enter, :char(' '), :char('?'), :char('q'), :char('Q')]
-
 fn floor_samples() -> List<Run> {
   var runs: List<Run> = [Run { text: "Best to worst:" }]
   for floor in Floor.all {
@@ -42,18 +40,11 @@ fn floor_samples() -> List<Run> {
   runs
 }
 
-// Shows the help, and returns true when the player closes it.
-pub fn show() -> Bool {
-  var is_closed = false
+pub fn show() {
   ui.dialog("help", "One Long Ladder", width: :fixed(76), gap: 1, () => {
     ui.text(story)
     ui.styled_text(floor_samples())
     ui.text(controls)
     ui.text(costs)
-    for key in closing_keys {
-      if ui.is_pressed(key) { is_closed = true }
-    }
   })
-
-  is_closed
 }

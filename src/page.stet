@@ -1,4 +1,4 @@
-// The logbook's page, which takes the whole screen and every key.
+// The logbook's page, which takes the whole screen.
 import extra/term_ui as ui
 import extra/tui { Style }
 import ./app { App }
@@ -7,7 +7,7 @@ import ./status { clock }
 
 const key_line = "↑↓ select  Enter open  Esc close"
 
-pub fn show(edit state: App, selected: Size) {
+pub fn show(state: App, selected: Size) {
   logbook = state.keeper.logbook() else panic("the page only opens on a logbook")
   towers = logbook.towers()
   ui.label("Logbook", style: Style { color: :yellow, bold: true })
@@ -19,7 +19,6 @@ pub fn show(edit state: App, selected: Size) {
   }
 
   ui.label(key_line, style: Style { dim: true })
-  ui.intercept_keys(event => take_key(edit state, event))
 }
 
 fn row(logbook: Logbook, tower: u64) -> Text {
@@ -31,18 +30,4 @@ fn row(logbook: Logbook, tower: u64) -> Text {
 
   if logbook.game(tower) is some(game) { text.add("   under way at {clock(game.seconds)}") }
   text
-}
-
-// Returns true so that the key does nothing else. Ctrl-C is passed on.
-fn take_key(edit state: App, event: tui.Event) -> Bool {
-  match event {
-    :key(:char('c'), :ctrl) => return false
-    :key(:up, :plain) => state.select(-1)
-    :key(:down, :plain) => state.select(1)
-    :key(:enter, :plain) => state.open_selected()
-    :key(:escape | :char('l' | 'L' | 'q' | 'Q'), :plain) => state.close_page()
-    else => {}
-  }
-
-  true
 }

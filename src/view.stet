@@ -1,12 +1,11 @@
-// What the screen shows, and what each key does.
+// What the screen shows.
 import extra/term_ui as ui
-import extra/tui { Frame, Key, Run, Style }
+import extra/tui { Frame, Run, Style }
 import ./app { App }
+import ./controls
 import ./help
-import ./keys
 import ./page
 import ./picture
-import ./scene { Move }
 import ./status
 
 pub const pose_time = 35ms
@@ -32,33 +31,29 @@ const key_names: [(Str, Str)] = [
 
 // This runs again after every key or timer, so the state is only changed inside a handler.
 pub fn show(edit state: App) {
-  if state.selected_row is some(row) { return page.show(edit state, row) }
+  if state.selected_row is some(row) {
+    page.show(state, row)
+  } else {
+    show_game(state)
+    run_timers(edit state)
+  }
 
+  ui.intercept_keys(event => controls.take_event(edit state, event))
+  if state.has_quit { ui.quit() }
+  if state.is_showing_help { help.show() }
+}
+
+fn show_game(state: App) {
   ui.styled_text(status.heading(state.game), wraps: false)
   show_picture(state)
   line(status.ladder_line(state))
   ui.styled_text(status.message(state), wraps: false)
   line(key_line())
+}
 
+fn run_timers(edit state: App) {
   if state.effect() is :falling(_, _) and ui.every("fall", pose_time) { state.tick() }
   if state.next_presses > 0 and ui.every("catch up", catch_up_time) { state.catch_up() }
-  ui.intercept_keys(event => take_key(edit state, event))
-  for move in Move.all {
-    if is_pressed(keys.key_for(move)) { state.play(move) }
-  }
-
-  if is_pressed(:char('u')) { state.undo() }
-  if is_pressed(:char('h')) { state.hint() }
-  if is_pressed(:char('l')) { state.open_page() }
-  if is_pressed(:char('q')) { state.ask_to_leave(:quit) }
-
-  // These two leave the game, so they take Shift.
-  if ui.is_pressed(:char('R')) { state.ask_to_leave(:start_over) }
-  if ui.is_pressed(:char('N')) { state.press_next() }
-  if state.has_quit { ui.quit() }
-
-  if ui.is_pressed(:char('?')) { state.is_showing_help = true }
-  if state.is_showing_help and help.show() { state.is_showing_help = false }
 }
 
 fn show_picture(state: App) {
@@ -77,24 +72,6 @@ fn show_picture(state: App) {
     // With no room for a picture, the label covers the end of the heading.
     if rows == 0 and label is some(run) { ui.overlay(:top_right, () => ui.styled_text([run])) }
   })
-}
-
-// Sees each key first, and returns true if it's to do nothing else. Ctrl-C is passed on at once.
-fn take_key(edit state: App, event: tui.Event) -> Bool {
-  :key(key, mods) = event else return false
-  if key is :char('c') and mods is :ctrl { return false }
-  if state.next_presses > 0 and (key, mods) is not (:char('N'), :plain) { state.catch_up() }
-
-  // Any key answers a question.
-  if state.question is none { return false }
-  state.answer(key is :char('y') | :char('Y') and mods is :plain)
-  true
-}
-
-// The screen names letters in capitals, so those work too.
-fn is_pressed(key: Key) -> Bool {
-  ui.is_pressed(key)
-    or (key is :char(letter) and letter is 'a'..='z' and ui.is_pressed(:char(letter.upper_ascii())))
 }
 
 fn key_line() -> List<Run> {
