@@ -12,7 +12,7 @@ data Cell {
   is_masonry: Bool = false,
 }
 
-fn Cell.has_dots(self) -> Bool { @char is '\u{2800}'..='\u{28ff}' }
+pub fn is_dots(char: Char) -> Bool { char is '\u{2800}'..='\u{28ff}' }
 
 // `corner` is the block at the bottom left.
 pub type Canvas { corner: Spot, columns: Size, rows: Size, cells: List<Cell> }
@@ -71,7 +71,7 @@ pub fn Canvas.dot(edit self, x: F64, y: F64, color: Color) {
   index = @index_of(spot, across.floor_mod(dots_per_block) / 2) else return
   edit cell = @cells[index]
   if cell.is_masonry { return }
-  earlier = if cell.has_dots() { Int(cell.char) } else { blank_braille }
+  earlier = if is_dots(cell.char) { Int(cell.char) } else { blank_braille }
   code = earlier | braille_bits[across.floor_mod(2)][up.floor_mod(dots_per_block)]
   cell.char = Char.of(u32(code)) else panic("every Braille pattern is a character")
   cell.color = color
@@ -79,16 +79,6 @@ pub fn Canvas.dot(edit self, x: F64, y: F64, color: Color) {
 
 fn dot_at(blocks: F64) -> Int {
   (blocks * F64(dots_per_block)).floor().to_int() else panic("everything is near the tower")
-}
-
-// Finds the last place in the top row that has this many cells with no dots, short of a margin.
-pub fn Canvas.find_clear_place(self, width: Size, margin: Size) -> Size? {
-  if @rows == 0 { return none }
-  for column in reverse 0..=@columns - margin - width {
-    if not @cells[column..column + width].any(cell => cell.has_dots()) { return column }
-  }
-
-  none
 }
 
 pub fn Canvas.copy_to(self, edit frame: Frame) {

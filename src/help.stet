@@ -4,6 +4,8 @@ import extra/tui { Run, Style }
 import ./scenery
 import ./tower { Floor }
 
+pub const width = 76
+
 const story = """
   Reach the weathervane, and then carry the ladder back to your cart.
   A steep ladder holds higher than a shallow one. So does one on a rough
@@ -41,7 +43,7 @@ fn floor_samples() -> List<Run> {
 }
 
 pub fn show() {
-  ui.dialog("help", "One Long Ladder", width: :fixed(76), gap: 1, () => {
+  ui.dialog("help", "One Long Ladder", width: :fixed(width), gap: 1, () => {
     ui.text(story)
     ui.styled_text(floor_samples())
     ui.text(controls)

@@ -1,5 +1,5 @@
 // Draws the steeplejack and her things over the scenery, and follows her with the camera.
-import extra/tui { Color, Frame, Run }
+import extra/tui { Color, Frame }
 import ./canvas { Canvas, dots_per_block }
 import ./footing { Rung }
 import ./geometry { Point, block_size, direction, upright }
@@ -14,9 +14,6 @@ pub const safe_color: Color = :rgb(110, 235, 110)
 pub const danger_color: Color = :rgb(255, 95, 80)
 const wood_color: Color = :rgb(245, 200, 120)
 const bag_color: Color = :rgb(215, 190, 140)
-
-// At 80 columns the help leaves this many on each side, so it covers all of a label.
-const label_margin = 2
 
 // What the last key did, beyond the scene that it left.
 pub type Effect =
@@ -86,9 +83,7 @@ fn draw_preview(edit canvas: Canvas, ladder: Ladder, limits: (Rung, Rung)?) {
   }
 }
 
-fn limits_of(scene: Scene, lean: Lean?) -> (Rung, Rung)? {
-  lean.map(known => (scene.highest_rung(known), known.top))
-}
+fn limits_of(scene: Scene, lean: Lean) -> (Rung, Rung) { (scene.highest_rung(lean), lean.top) }
 
 // Points at the block that the foot is on, and writes the number beside its rung.
 fn mark_lean(edit canvas: Canvas, scene: Scene, ladder: Ladder, lean: Lean) {
@@ -100,6 +95,20 @@ fn mark_lean(edit canvas: Canvas, scene: Scene, ladder: Ladder, lean: Lean) {
   canvas.paint_masonry(lean.foot.step(0, -1), "/\\", :rgb(255, 255, 255), background)
   rung = handling.spot_of(handling.rung_point(ladder, highest))
   canvas.write(rung, "{highest}", color, shift: if ladder.tilt() < upright { -4 } else { 5 })
+}
+
+// `shown` is where the ladder is drawn, which during a slip isn't yet where the scene has it.
+fn draw_ladder_and_lean(edit canvas: Canvas, ruin: Ruin, scene: Scene, shown: Ladder) {
+  if scene.lean() is some(lean) {
+    draw_ladder(edit canvas, shown, limits_of(scene, lean))
+    mark_lean(edit canvas, scene, scene.ladder, lean)
+  } else if scene.preview(ruin.tower) is some(rest) and rest.lean is some(lean) {
+    draw_preview(edit canvas, rest.ladder, limits_of(scene, lean))
+    draw_ladder(edit canvas, shown, none)
+    mark_lean(edit canvas, scene, rest.ladder, lean)
+  } else {
+    draw_ladder(edit canvas, shown, none)
+  }
 }
 
 fn draw_her(edit canvas: Canvas, spot: Spot, is_falling: Bool) {
@@ -115,8 +124,7 @@ table pile(bags: Int) -> Str {
   else => "▆▆"
 }
 
-// A label goes near the top right corner, and moves aside for the ladder. She's never that high up.
-pub fn draw(edit frame: Frame, ruin: Ruin, scene: Scene, effect: Effect, label: Run? = none) {
+pub fn draw(edit frame: Frame, ruin: Ruin, scene: Scene, effect: Effect) {
   (her, shown) = if effect is :falling(spot, pose) {
     (spot, pose)
   } else {
@@ -126,17 +134,7 @@ pub fn draw(edit frame: Frame, ruin: Ruin, scene: Scene, effect: Effect, label: 
   var view = Canvas.new(camera(ruin, her, frame.columns / 2, frame.rows), frame.columns, frame.rows)
   scenery.draw(edit view, ruin, scene.has_reached_vane)
 
-  preview = scene.preview(ruin.tower)
-  if preview is some(rest) and rest.lean is some(lean) {
-    draw_preview(edit view, rest.ladder, limits_of(scene, lean))
-  }
-
-  draw_ladder(edit view, shown, limits_of(scene, scene.lean()))
-  if preview is some(rest) and rest.lean is some(lean) {
-    mark_lean(edit view, scene, rest.ladder, lean)
-  }
-
-  if scene.lean() is some(lean) { mark_lean(edit view, scene, scene.ladder, lean) }
+  draw_ladder_and_lean(edit view, ruin, scene, shown)
   draw_her(edit view, her, effect is :falling(_, _))
   for bag in scene.bags {
     if bag is some(spot) { view.write(spot, pile(scene.bags_at(spot)), bag_color) }
@@ -147,10 +145,6 @@ pub fn draw(edit frame: Frame, ruin: Ruin, scene: Scene, effect: Effect, label: 
   }
 
   view.copy_to(edit frame)
-  if label is some(run) {
-    column = view.find_clear_place(run.text.char_count(), label_margin) else 0
-    frame.put(column, 0, run.text, run.style)
-  }
 }
 
 test "the camera keeps all of her in view" {

@@ -7,6 +7,7 @@ import ./help
 import ./page
 import ./picture
 import ./status
+import ./unsaved_label
 
 pub const pose_time = 35ms
 
@@ -57,21 +58,16 @@ fn run_timers(edit state: App) {
 }
 
 fn show_picture(state: App) {
-  label: Run? = if state.keeper.is_saving() {
-    none
+  if state.keeper.is_saving() {
+    ui.canvas((edit frame) => draw_picture(edit frame, state))
   } else {
-    Run { text: "Not saved", style: notice_style }
+    unsaved_label.show_over((edit frame) => draw_picture(edit frame, state))
   }
+}
 
-  ui.with_size((_, rows) => {
-    ui.canvas((edit frame) => {
-      picture.draw(edit frame, state.game.ruin, state.game.scene, state.effect(), label)
-      if state.game.is_finished() { put_notice(edit frame, status.report(state)) }
-    })
-
-    // With no room for a picture, the label covers the end of the heading.
-    if rows == 0 and label is some(run) { ui.overlay(:top_right, () => ui.styled_text([run])) }
-  })
+fn draw_picture(edit frame: Frame, state: App) {
+  picture.draw(edit frame, state.game.ruin, state.game.scene, state.effect())
+  if state.game.is_finished() { put_notice(edit frame, status.report(state)) }
 }
 
 fn key_line() -> List<Run> {
