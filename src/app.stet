@@ -131,6 +131,8 @@ pub fn App.stop_saving(edit self, cause: Cause) {
 
 // Returns whether the run is saved, after looking at the logbook's file.
 fn App.confirm_saved(edit self) -> Bool {
+  claim result == (FileCheck.look returned :intact)
+
   if @keeper.is_saving() and FileCheck.look() is not :intact { @stop_saving(:file_lost) }
   @keeper.is_saving()
 }
